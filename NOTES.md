@@ -1,0 +1,16 @@
+# Notes
+
+## Open questions
+- **Should recovery bring back an old version over damage?** R7 copies a staged record over any
+  damaged slot. So after `hold`, a second write, `rewind` and `flip`, reopening shows the older
+  cue, and its next version number is used twice. It takes a stale stage and damage together. The
+  program follows R7.
+
+## Rules that must always hold
+1. A scene is never half changed. After a kill or a power cut, even during recovery, a batch is
+   there wholly or not at all.
+2. A write that was answered `ok` is never lost.
+3. Recovery never replaces a valid cue with an older one, and a second recovery restores nothing.
+4. A refused command changes nothing, and a good batch is never refused.
+5. A page's version starts at 1 and rises by exactly one with each write.
+6. A damaged page is never shown as a cue, and doesn't stop the other pages from working.
