@@ -1,0 +1,35 @@
+// What a cue is, and the limits on its fields.
+
+pub type Page = Int where 0 <= it <= 9999
+
+pub const max_version = 999_999_999
+pub type Version = Int where 1 <= it <= max_version
+
+// A light's value is a level, and a motor's is a position in millimetres.
+pub table Kind | letter: u8 | max_value: Int {
+  light        | 'L'        | 255
+  motor        | 'M'        | 65_535
+}
+
+pub fn Kind.from_letter(word: [u8]) -> Kind? {
+  [letter] = word else return none
+  Kind.all.first_where(kind => kind.letter == letter)
+}
+
+// A cue as a caller gives it, so its numbers may be out of range. `fade` is in milliseconds.
+pub data Entry { page: Int, kind: Kind, target: Int, value: Int, fade: Int }
+
+pub fn Entry.is_in_range(self) -> Bool {
+  Page.of(@page) is not none
+    and 1 <= @target <= 512
+    and 0 <= @value <= @kind.max_value
+    and 0 <= @fade <= 999_999
+}
+
+// A cue as it's stored.
+pub data Record { entry: Entry, version: Version } where entry.is_in_range()
+
+pub fn Record.page(self) -> Page { @entry.page }
+
+// What the file `pages` holds for one page.
+pub type Slot = empty | damaged | valid(Record)
