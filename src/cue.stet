@@ -5,6 +5,8 @@ pub type Page = Int where 0 <= it <= 9999
 pub const max_version = 999_999_999
 pub type Version = Int where 1 <= it <= max_version
 
+pub const max_batch_size = 64
+
 // A light's value is a level, and a motor's is a position in millimetres.
 pub table Kind | letter: u8 | max_value: Int {
   light        | 'L'        | 255
@@ -33,3 +35,11 @@ pub fn Record.page(self) -> Page { @entry.page }
 
 // What the file `pages` holds for one page.
 pub type Slot = empty | damaged | valid(Record)
+
+// The records of one write. As the pages strictly rise, none is repeated.
+pub type Batch = List<Record> where is_batch(it)
+
+pub fn is_batch(records: [Record]) -> Bool {
+  1 <= records.size <= max_batch_size
+    and every at in 1..records.size { records[at - 1].page() < records[at].page() }
+}

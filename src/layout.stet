@@ -2,9 +2,14 @@
 must not panic
 
 import crc
-import ./cue { Entry, Kind, Page, Record, Slot, Version }
+import ./cue { Batch, Entry, Kind, Page, Record, Slot, Version, max_batch_size }
 
 pub const record_size = 43
+const end_line_size = 13
+pub const max_stage_size = max_batch_size * record_size + end_line_size
+
+// What the file `stage` holds.
+pub type Stage = empty | bad | ok(Batch)
 
 pub fn slot_offset(page: Page) -> Size { page * record_size }
 
@@ -43,4 +48,28 @@ pub fn decode_slot(page: Page, bytes: [u8]) -> Slot {
   if bytes.all(byte => byte == 0) { return :empty }
   if decode_record(bytes) is some(record) and record.page() == page { return :valid(record) }
   :damaged
+}
+
+pub fn encode_stage(batch: Batch) -> List<u8> {
+  records = batch.flat_map(record => encode_record(record))
+  concat([records, "END ", checksum(records), "\n"])
+}
+
+fn decode_batch(bytes: [u8]) -> Batch? {
+  var records = List<Record>()
+  for line in (try bytes.slice(0, bytes.size - end_line_size)).chunks(record_size) {
+    records.push(try decode_record(line))
+  }
+
+  // As with a record, comparing the bytes checks the END line.
+  batch = try Batch.of(records)
+  if encode_stage(batch) == bytes { batch } else { none }
+}
+
+pub fn decode_stage(bytes: [u8]) -> Stage {
+  claim (result is :empty) == bytes.is_empty()
+  claim if result is :ok(batch) { encode_stage(batch) == bytes }
+
+  if bytes.is_empty() { return :empty }
+  if decode_batch(bytes) is some(batch) { :ok(batch) } else { :bad }
 }

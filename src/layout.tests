@@ -67,3 +67,47 @@ test "the right checksum doesn't make a bad field valid" {
   )
   expect decode_slot(7, with_checksum(fields)) == :damaged
 }
+
+const two_record_stage = "{house_light_line}{largest_line}END FBD28E8E\n"
+
+expect encode_stage([house_light, largest]) == two_record_stage.bytes
+expect decode_stage(two_record_stage) == :ok([house_light, largest])
+expect decode_stage("") == :empty
+expect decode_stage("junk\n") == :bad
+
+// A stage whose END line is right, whatever the records are.
+fn stage_of(records: [u8]) -> List<u8> { concat([records, "END {checksum(records)}\n"]) }
+
+fn lines_for(pages: [Int]) -> List<u8> { pages.flat_map(page => encode_record(light_record(page))) }
+
+test "a stage holds 1 to 64 records" {
+  expect decode_stage(stage_of([])) == :bad
+  expect decode_stage(stage_of(lines_for([0]))) == :ok([light_record(0)])
+  expect decode_stage(stage_of(lines_for(List.filled_by(64, page => page)))) is :ok(batch)
+    and batch.size == 64
+  expect stage_of(lines_for(List.filled_by(64, page => page))).size == max_stage_size
+  expect decode_stage(stage_of(lines_for(List.filled_by(65, page => page)))) == :bad
+}
+
+test "a stage's pages must rise" {
+  expect decode_stage(stage_of(lines_for([2, 1]))) == :bad
+  expect decode_stage(stage_of(lines_for([1, 1]))) == :bad
+}
+
+test "a stage that's cut short, or has more after its end, is bad" {
+  for size in 1..two_record_stage.size { expect decode_stage(two_record_stage[..size]) == :bad }
+  expect decode_stage(two_record_stage + each("\n", "\0", two_record_stage)) == :bad
+}
+
+test "a change to any one byte makes a stage bad" {
+  for at in 0..two_record_stage.size {
+    var bytes = copy two_record_stage.bytes
+    bytes[at] ^= 1
+    expect decode_stage(bytes) == :bad
+  }
+}
+
+test "a stage needs both its own checksum and each record's" {
+  expect decode_stage("{house_light_line}END FBD28E8E\n") == :bad
+  expect decode_stage(stage_of(house_light_line.replace("003000", "003001"))) == :bad
+}
