@@ -1,0 +1,124 @@
+// The store's two decisions, as pure functions: what recovery copies, and what a write stores.
+must not panic
+
+import ./cue { Batch, Entry, Record, Slot, Version, max_batch_size, max_version }
+
+// Whether recovery copies a staged record of this version over the slot.
+pub fn may_restore(slot: Slot, staged: Version) -> Bool {
+  // P1.
+  claim result
+    == (slot is :empty or slot is :damaged or (slot is :valid(held) and held.version < staged))
+
+  // The harm: a restore never takes a page's version back.
+  claim if result { version_in(slot) < staged }
+
+  match slot {
+    :empty | :damaged => true
+    :valid(held) => held.version < staged
+  }
+}
+
+// Failures 4 to 7, in the order in which they win.
+pub type Refusal = range | duplicate | damaged | full
+
+// Whether the batch's size and all of its fields are in range.
+pub fn is_in_range(entries: [Entry]) -> Bool {
+  claim result == not has_range_error(entries)
+
+  1 <= entries.size <= max_batch_size and entries.all(entry => entry.is_in_range())
+}
+
+// Returns the records that a write stores. `slots[at]` is the slot of `entries[at]`'s page.
+pub fn plan(entries: [Entry], slots: [Slot]) -> Batch {
+  require slots.size == entries.size
+
+  // P2: it refuses exactly when one of failures 4 to 7 applies, and names the first.
+  claim if has_range_error(entries) {
+    fails Refusal.range
+  } else if repeats_a_page(entries) {
+    fails Refusal.duplicate
+  } else if any slot in slots { slot is :damaged } {
+    fails Refusal.damaged
+  } else if any slot in slots { version_in(slot) + 1 > 999_999_999 } {
+    fails Refusal.full
+  } else {
+    succeeds
+  }
+
+  // P2: otherwise each entry has one record, with the next version, and the pages rise.
+  claim if succeeds { result.size == entries.size }
+  claim if succeeds {
+    every at, entry in entries {
+      any record in result {
+        record.entry == entry and record.version == version_in(slots[at]) + 1
+      }
+    }
+  }
+
+  claim if succeeds {
+    every at in 1..result.size { result[at - 1].entry.page < result[at].entry.page }
+  }
+
+  // The harm: nothing is stored that wasn't asked for, and if the write is cut short, recovery
+  // would finish each of its pages.
+  claim if succeeds {
+    every record in result {
+      any at, entry in entries {
+        record.entry == entry and may_restore(slots[at], record.version)
+      }
+    }
+  }
+
+  if not is_in_range(entries) { fail Refusal.range }
+  if has_duplicate(entries) { fail Refusal.duplicate }
+  if slots.any(slot => slot is :damaged) { fail Refusal.damaged }
+  if slots.any(slot => slot is :valid(held) and held.version == max_version) { fail Refusal.full }
+
+  var records = List<Record>()
+  for at, entry in entries {
+    version = if slots[at] is :valid(held) { held.version + 1 } else { 1 }
+    records.push(Record { entry, version })
+  }
+
+  records.sort_by(record => record.entry.page)
+  records
+}
+
+fn has_duplicate(entries: [Entry]) -> Bool {
+  claim result == repeats_a_page(entries)
+
+  for at, entry in entries {
+    if entries[..at].any(earlier => earlier.page == entry.page) { return true }
+  }
+
+  false
+}
+
+// The claims' terms. They take their numbers from SPEC.md, and not from the code that they judge.
+
+spec fn has_range_error(entries: [Entry]) -> Bool {
+  entries.size < 1 or entries.size > 64 or any entry in entries { has_bad_field(entry) }
+}
+
+spec fn has_bad_field(entry: Entry) -> Bool {
+  top_value = match entry.kind {
+    :light => 255
+    :motor => 65_535
+  }
+
+  not (0 <= entry.page <= 9999
+    and 1 <= entry.target <= 512
+    and 0 <= entry.value <= top_value
+    and 0 <= entry.fade <= 999_999)
+}
+
+spec fn repeats_a_page(entries: [Entry]) -> Bool {
+  any second in 0..entries.size {
+    any first in 0..second { entries[first].page == entries[second].page }
+  }
+}
+
+// A slot with no cue counts as version 0.
+spec fn version_in(slot: Slot) -> Int {
+  if slot is :valid(held) { held.version } else { 0 }
+}

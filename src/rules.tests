@@ -1,0 +1,30 @@
+import ./samples { light, light_record }
+
+fn at_version(version: Version) -> Slot { :valid(light_record(0, version)) }
+
+test "recovery copies over an empty, damaged or older slot, and no other" {
+  expect may_restore(:empty, 1) and may_restore(:damaged, 1) and may_restore(at_version(1), 2)
+  expect not may_restore(at_version(2), 2) and not may_restore(at_version(3), 2)
+}
+
+test "a plan is in page order, and each record follows its own slot's version" {
+  expect plan([light(9), light(2), light(5)], [at_version(4), :empty, at_version(999_999_998)])
+    == [light_record(2, 1), light_record(5, 999_999_999), light_record(9, 5)]
+}
+
+test "the earliest failure wins, wherever it is in the batch" {
+  slots: List<Slot> = [at_version(999_999_999), :damaged, :empty, :empty]
+  expect plan([light(0), light(1), light(1), light(2, 256)], slots) fails :range
+  expect plan([light(0), light(1), light(2), light(1)], slots) fails :duplicate
+  expect plan([light(0), light(1)], slots[..2]) fails :damaged
+  expect plan([light(0)], slots[..1]) fails :full
+}
+
+fn plan_new_pages(count: Size) -> Batch {
+  plan(List.filled_by(count, at => light(9999 - at)), List.filled(count, Slot.empty))
+}
+
+test "a batch has 1 to 64 entries" {
+  expect plan_new_pages(each(0, 65)) fails :range
+  expect plan_new_pages(1).size == 1 and plan_new_pages(64).size == 64
+}
