@@ -1,0 +1,98 @@
+// The library: cue pages in a folder, where each batch is staged before it's written in place.
+// A call fails with an `io.Error` if a file can't be opened, read, written or synced.
+import io
+import ./cue { Batch, Entry, Page, Record, Slot }
+import ./layout { Stage }
+import ./rules
+
+pub type Store {
+  pages: io.File,
+  stage: io.File,
+
+  // Set while the files may hold part of a batch, so it stays set if a write stops partway.
+  needs_recovery: Bool = false,
+}
+
+// A write stopped partway, and the folder has to be opened again. Until then a read could show half
+// a scene, and a write would truncate the only whole copy of it.
+pub type NeedsRecovery {}
+
+// What `open` found in the staging file, and how many records it copied from there.
+pub data Recovery { stage: Stage, restored: Size }
+
+// Creates the folder and its files if they're missing, and recovers.
+pub fn open(folder: Path) -> (Store, Recovery) {
+  io.make_folders(folder)
+  store = Store {
+    pages: io.open_to_write("{folder}/pages"),
+    stage: io.open_to_write("{folder}/stage"),
+  }
+
+  recovery = store.recover()
+  (store, recovery)
+}
+
+pub fn Store.get(self, page: Page) -> Slot {
+  if @needs_recovery { fail NeedsRecovery {} }
+  @read_slot(page)
+}
+
+// Stores all of the entries durably, or fails with a `rules.Refusal` and changes nothing.
+pub fn Store.write(edit self, entries: [Entry]) {
+  if @needs_recovery { fail NeedsRecovery {} }
+  batch = @plan(entries)
+
+  @needs_recovery = true
+  @replace_stage(layout.encode_stage(batch))
+  for record in batch { @write_slot(record) }
+  @pages.sync()
+  @needs_recovery = false
+}
+
+// R7. The run that left the files may have been killed before either of its syncs.
+fn Store.recover(self) -> Recovery {
+  stage = @read_stage()
+  var restored = 0
+  if stage is :ok(batch) {
+    @stage.sync()
+    for record in batch {
+      if rules.may_restore(@read_slot(record.page()), record.version) {
+        @write_slot(record)
+        restored += 1
+      }
+    }
+  }
+
+  // Even if nothing was copied, the slots must be durable before a write truncates the stage.
+  @pages.sync()
+  Recovery { stage, restored }
+}
+
+fn Store.plan(self, entries: [Entry]) -> Batch {
+  // A page that's out of range has no slot to read.
+  if not rules.is_in_range(entries) { fail rules.Refusal.range }
+  rules.plan(entries, entries.map(entry => @read_slot(entry.page)))
+}
+
+fn Store.read_slot(self, page: Page) -> Slot {
+  var bytes = [u8(0); layout.record_size]
+  size = @pages.read_at(layout.slot_offset(page), edit bytes)
+  layout.decode_slot(page, bytes[..size])
+}
+
+fn Store.write_slot(self, record: Record) {
+  @pages.write_at(layout.slot_offset(record.page()), layout.encode_record(record))
+}
+
+fn Store.read_stage(self) -> Stage {
+  // One byte past the largest stage is enough to show that a longer file is bad.
+  var bytes = [u8(0); layout.max_stage_size + 1]
+  size = @stage.read_at(0, edit bytes)
+  layout.decode_stage(bytes[..size])
+}
+
+fn Store.replace_stage(self, bytes: [u8]) {
+  @stage.resize(0)
+  @stage.write_at(0, bytes)
+  @stage.sync()
+}

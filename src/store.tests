@@ -1,0 +1,99 @@
+import system { FakeDisk }
+import ./samples { light, light_record }
+
+with Fs, Disk, FileInfo, FileControl = FakeDisk.new()
+
+fn open_store() -> Store {
+  (store, _) = open("d")
+  store
+}
+
+fn reopen() -> Recovery { open("d").1 }
+
+fn file(name: Str) -> List<u8> { io.read("d/{name}") }
+
+fn put_in_slot(page: Page, bytes: [u8]) { io.open_to_write("d/pages").write_at(43 * page, bytes) }
+
+test "a new folder has two empty files" {
+  expect open("a/b").1 == Recovery { stage: :empty, restored: 0 }
+  expect io.list_names("a/b") == ["pages", "stage"]
+  expect io.read("a/b/pages").is_empty() and io.read("a/b/stage").is_empty()
+}
+
+test "a write fills its slots, and leaves its batch in the stage" {
+  var store = open_store()
+  store.write([light(2, 20), light(0, 10)])
+  (first, second) = (light_record(0, 1, 10), light_record(2, 1, 20))
+  gap = List.filled(43, u8(0))
+  expect file("pages") == layout.encode_record(first) + gap + layout.encode_record(second)
+  expect file("stage") == layout.encode_stage([first, second])
+  expect store.get(2) == :valid(second) and store.get(1) == :empty and store.get(9999) == :empty
+}
+
+test "writing the same cue again raises its version, and replaces a longer stage" {
+  var store = open_store()
+  store.write([light(1), light(2)])
+  store.write([light(1)])
+  expect store.get(1) == :valid(light_record(1, 2))
+  expect file("stage") == layout.encode_stage([light_record(1, 2)])
+}
+
+test "a refused batch changes nothing, and the other pages stay usable" {
+  var store = open_store()
+  store.write([light(0)])
+  put_in_slot(1, "junk")
+  put_in_slot(2, layout.encode_record(light_record(2, 999_999_999)))
+  changes = Fs.changes_tried
+  expect store.write([light(0), light(10_000)]) fails rules.Refusal.range
+  expect store.write([light(0), light(-1)]) fails rules.Refusal.range
+  expect store.write([light(0), light(0)]) fails rules.Refusal.duplicate
+  expect store.write([light(0), light(1)]) fails rules.Refusal.damaged
+  expect store.write([light(0), light(2)]) fails rules.Refusal.full
+  expect Fs.changes_tried == changes
+
+  store.write([light(0)])
+  expect store.get(0) == :valid(light_record(0, 2))
+}
+
+test "recovery copies over empty, damaged and older slots, once, and leaves the stage alone" {
+  batch: Batch = List.filled_by(5, page => light_record(page, 5, level: 99))
+  Fs.write_file("d/stage", layout.encode_stage(batch))
+  put_in_slot(1, "junk")
+  for page in 2..=4 {
+    put_in_slot(page, layout.encode_record(light_record(page, page + 2)))
+  }
+
+  put_in_slot(5, "junk")
+
+  (store, recovery) = open("d")
+  expect recovery == Recovery { stage: :ok(batch), restored: 3 }
+  for page in 0..=2 { expect store.get(page) == :valid(batch[page]) }
+  for page in 3..=4 {
+    expect store.get(page) == :valid(light_record(page, page + 2))
+  }
+
+  expect store.get(5) == :damaged
+  expect file("stage") == layout.encode_stage(batch)
+  expect reopen().restored == 0
+}
+
+test "the largest stage is ok, and with one more byte it's bad and nothing is copied" {
+  bytes = layout.encode_stage(List.filled_by(64, page => light_record(page)))
+  Fs.write_file("d/stage", concat([bytes, "\n"]))
+  expect reopen() == Recovery { stage: :bad, restored: 0 }
+  expect file("pages").is_empty() and file("stage").size == bytes.size + 1
+
+  Fs.write_file("d/stage", bytes)
+  expect reopen().restored == 64
+}
+
+test "after a write fails partway, the store does nothing until it's opened again" {
+  var store = open_store()
+  Fs.failing_changes = [each(0..6)]
+  expect store.write([light(1), light(2)]) fails io.Error { .. }
+  expect store.get(1) fails NeedsRecovery { .. }
+  expect store.write([light(3)]) fails NeedsRecovery { .. }
+
+  reopened = open_store()
+  expect (reopened.get(1) is :valid(_)) == (reopened.get(2) is :valid(_))
+}
