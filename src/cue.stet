@@ -28,6 +28,10 @@ pub fn Entry.is_in_range(self) -> Bool {
     and 0 <= @fade <= 999_999
 }
 
+pub Entry is Shown {
+  fn text(self) -> Text { "{@page}:{Char(@kind.letter)}:{@target}:{@value}:{@fade}" }
+}
+
 // A cue as it's stored.
 pub data Record { entry: Entry, version: Version } where entry.is_in_range()
 

@@ -1,11 +1,101 @@
 // These tests run the real main on a simulated machine.
-import server/scenarios { CommandResult, run_command }
+import server/scenarios {
+  CommandResult, becomes_true, main_host, read_file, run_command, set_disk_fault, start_command,
+  write_file,
+}
 
 fn with_driver(scene: fn()) { scenarios.run(main, autostart: false, scene) }
 
-test "anything but one argument is a usage error" with scenarios {
+// Runs the driver on the folder d. Each exchange is an input line and its answer.
+fn expect_session(greeting: Str, exchanges: [(Str, Str)], exit_code: Int = 0) {
+  input = exchanges.map(((line, _)) => "{line}\n").join("")
+  answers = exchanges.map(((_, answer)) => "{answer}\n").join("")
+  expect run_command("d", input: input)
+    == CommandResult { exit_code, stdout: "{greeting}\n{answers}" }
+}
+
+test "anything but one argument is a usage error, and touches nothing" with scenarios {
   with_driver(() => {
     expect run_command("") == CommandResult { exit_code: 2, stderr: "usage\n" }
     expect run_command("a b") == CommandResult { exit_code: 2, stderr: "usage\n" }
+    expect main_host().edit_disk(disk => disk.changes_tried) == 0
+  })
+}
+
+test "cues are written, read, and still there in the next run" with scenarios {
+  with_driver(() => {
+    expect_session("stage none restored 0", [
+      ("get 7", "empty"),
+      ("write 7:L:12:255:3000 2:M:3:4500:8000", "ok 2"),
+      ("get 7", "v1 7:L:12:255:3000"),
+      ("get 2", "v1 2:M:3:4500:8000"),
+      ("get 3", "empty"),
+    ])
+    expect_session("stage ok restored 0", [("get 7", "v1 7:L:12:255:3000")])
+  })
+}
+
+test "a refused command gives its error, and the driver goes on" with scenarios {
+  with_driver(() => {
+    expect_session("stage none restored 0", [
+      ("go", "error unknown"),
+      ("write", "error missing"),
+      ("write 1:X:1:0:0", "error malformed"),
+      ("write 1:L:1:256:0", "error range"),
+      ("write 1:L:1:1:0 1:L:2:2:0", "error duplicate"),
+      ("get 10000", "error range"),
+      ("get 1 2", "error malformed"),
+      ("get 1", "empty"),
+    ])
+  })
+}
+
+test "junk in the files damages only its own page" with scenarios {
+  with_driver(() => {
+    write_file("d/pages", "0000 0000")
+    write_file("d/stage", "junk\n")
+    expect_session("stage bad restored 0", [
+      ("get 0", "damaged"),
+      ("get 1", "empty"),
+      ("write 01:L:001:5:0", "ok 1"),
+      ("get 1", "v1 1:L:1:5:0"),
+      ("get 0", "damaged"),
+    ])
+  })
+}
+
+test "a page's last version can be written, and then it's full" with scenarios {
+  with_driver(() => {
+    write_file("d/pages", "0000 999999998 L 001 00000 000000 AAB4C877\n")
+    expect_session("stage none restored 0", [
+      ("write 0:L:1:1:0", "ok 1"),
+      ("write 0:L:1:2:0", "error full"),
+      ("get 0", "v999999999 0:L:1:1:0"),
+    ])
+  })
+}
+
+test "blank lines are skipped, and the last line needs no LF" with scenarios {
+  with_driver(() => {
+    expect run_command("d", input: "\n  \nget 1\r\n\nget 1")
+      == CommandResult { stdout: "stage none restored 0\nerror malformed\nempty\n" }
+  })
+}
+
+test "each line is answered before the next one arrives" with scenarios {
+  with_driver(() => {
+    driver = start_command("d")
+    expect becomes_true(1s, () => driver.stdout() == "stage none restored 0\n")
+    driver.type_text("write 1:L:1:0:0\n")
+    expect becomes_true(1s, () => driver.stdout() == "stage none restored 0\nok 1\n")
+    driver.close_input()
+    expect driver.wait_for_exit(1s) == 0
+  })
+}
+
+test "a folder or a file that can't be opened is a storage error" with scenarios {
+  with_driver(() => {
+    write_file(each("d", "d/pages/in-the-way", "d/stage/in-the-way"), "x")
+    expect run_command("d", input: "get 1\n") == CommandResult { exit_code: 1, stderr: "storage\n" }
   })
 }

@@ -1,0 +1,48 @@
+// Reads the driver's command lines.
+must not panic
+
+import ./cue { Entry, Kind, Page }
+
+pub type Command = write(List<Entry>) | get(Page)
+
+// Failures 1 to 3, and a lone page that's out of range. A batch's ranges are the planner's to
+// check, so a malformed entry wins over one that's out of range, wherever each is in the line.
+pub type Mistake = unknown | missing | malformed | range
+
+// Returns none for a blank line. Only a space separates words, so a tab or a CR is part of one.
+pub fn parse(line: [u8]) -> Command? {
+  words = line.split(' ').filter(word => not word.is_empty())
+  name = try words.first()
+  operands = words[1..]
+  match name.utf8() else fail Mistake.unknown {
+    "write" => :write(parse_entries(operands))
+    "get" => :get(parse_lone_page(operands))
+    else => fail Mistake.unknown
+  }
+}
+
+fn parse_lone_page(words: [[u8]]) -> Page {
+  if words.is_empty() { fail Mistake.missing }
+  [word] = words else fail Mistake.malformed
+  Page.of(parse_number(word)) else fail Mistake.range
+}
+
+fn parse_entries(words: [[u8]]) -> List<Entry> {
+  if words.is_empty() { fail Mistake.missing }
+  words.map(word => parse_entry(word))
+}
+
+fn parse_entry(word: [u8]) -> Entry {
+  [page, kind, target, value, fade] = word.split(':').list() else fail Mistake.malformed
+  Entry {
+    page: parse_number(page),
+    kind: Kind.from_letter(kind) else fail Mistake.malformed,
+    target: parse_number(target),
+    value: parse_number(value),
+    fade: parse_number(fade),
+  }
+}
+
+// A number may have any count of digits. One above 2^56 reads as 2^56, which is as far out of
+// range.
+fn parse_number(word: [u8]) -> Size { word.parse_size_clamped() else fail Mistake.malformed }

@@ -1,0 +1,30 @@
+import ./samples { light }
+
+expect parse("get 007") == :get(7)
+expect parse("  get   9999 ") == :get(9999)
+
+expect parse("write 01:L:001:5:0 2:M:3:4500:8000")
+  == :write([light(1, 5), Entry { page: 2, kind: :motor, target: 3, value: 4500, fade: 8000 }])
+
+test "a blank line is no command" { expect parse(each("", " ", "   ")) is none }
+
+test "an unknown command" {
+  expect parse(each("go", "GET 1", "get\t1", "\r", "\t", "1:L:1:0:0")) fails :unknown
+  expect parse([0xff, ' ', '1']) fails :unknown
+}
+
+test "too few words" { expect parse(each("write", "get", "get  ")) fails :missing }
+
+test "a malformed page" {
+  expect parse("get {each("1 2", "10000 1", "-1", "+1", "1.0", "x", "1\r", "١")}") fails :malformed
+}
+
+test "a malformed entry wins over one that's out of range" {
+  entry = each("1", "1:L:1:0", "1:L:1:0:0:", "1:l:1:0:0", "1:LM:1:0:0", "1::1:0:0", "10000:L:1::0")
+  expect parse("write 1:L:0:256:0 {entry}") fails :malformed
+}
+
+test "a number of any length is a number" {
+  expect parse("get {each("10000", "18446744073709551617", "9".repeat(100))}") fails :range
+  expect parse("get {"0".repeat(100)}5") == :get(5)
+}
