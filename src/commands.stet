@@ -3,7 +3,13 @@ must not panic
 
 import ./cue { Entry, Kind, Page }
 
-pub type Command = write(List<Entry>) | get(Page)
+pub type Command =
+  | write(List<Entry>)
+  | get(Page)
+  | cut(max_bytes: Size, entries: List<Entry>)
+  | flip(Page)
+  | hold
+  | rewind
 
 // Failures 1 to 3, and a lone page that's out of range. A batch's ranges are the planner's to
 // check, so a malformed entry wins over one that's out of range, wherever each is in the line.
@@ -17,8 +23,18 @@ pub fn parse(line: [u8]) -> Command? {
   match name.utf8() else fail Mistake.unknown {
     "write" => :write(parse_entries(operands))
     "get" => :get(parse_lone_page(operands))
+    "cut" => parse_cut(operands)
+    "flip" => :flip(parse_lone_page(operands))
+    "hold" if operands.is_empty() => :hold
+    "rewind" if operands.is_empty() => :rewind
+    "hold" | "rewind" => fail Mistake.malformed
     else => fail Mistake.unknown
   }
+}
+
+fn parse_cut(words: [[u8]]) -> Command {
+  if words.size < 2 { fail Mistake.missing }
+  :cut(parse_number(words[0]), parse_entries(words[1..]))
 }
 
 fn parse_lone_page(words: [[u8]]) -> Page {
@@ -43,6 +59,6 @@ fn parse_entry(word: [u8]) -> Entry {
   }
 }
 
-// A number may have any count of digits. One above 2^56 reads as 2^56, which is as far out of
-// range.
+// A number may have any count of digits. One above 2^56 reads as 2^56, which is still beyond every
+// field's range and every write's size.
 fn parse_number(word: [u8]) -> Size { word.parse_size_clamped() else fail Mistake.malformed }

@@ -13,7 +13,9 @@ test "an unknown command" {
   expect parse([0xff, ' ', '1']) fails :unknown
 }
 
-test "too few words" { expect parse(each("write", "get", "get  ")) fails :missing }
+test "too few words" {
+  expect parse(each("write", "get", "get  ", "flip", "cut", "cut 5", "cut x")) fails :missing
+}
 
 test "a malformed page" {
   expect parse("get {each("1 2", "10000 1", "-1", "+1", "1.0", "x", "1\r", "١")}") fails :malformed
@@ -27,4 +29,14 @@ test "a malformed entry wins over one that's out of range" {
 test "a number of any length is a number" {
   expect parse("get {each("10000", "18446744073709551617", "9".repeat(100))}") fails :range
   expect parse("get {"0".repeat(100)}5") == :get(5)
+}
+
+test "the drills" {
+  expect parse("cut 076 1:L:1:0:0") == :cut(76, [light(1)])
+  expect parse("cut {"9".repeat(100)} 1:L:1:0:0") == :cut(1 << 56, [light(1)])
+  expect parse("flip 3") == :flip(3) and parse("hold") == :hold and parse("rewind ") == :rewind
+  expect parse("flip 10000") fails :range
+  expect parse(
+    each("cut -1 1:L:1:0:0", "cut 5 5", "flip 1 2", "hold 1", "rewind x")
+  ) fails :malformed
 }

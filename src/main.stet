@@ -25,27 +25,63 @@ fn run(folder: Path) -> u8 {
 
   var cues = opened, input = io.stdin()
   while input.read_until('\n') is some(line) {
-    answer(edit cues, line) catch failure {
-      match failure {
-        commands.Mistake(mistake) => Console.print("error {mistake.name}")
-        rules.Refusal(refusal) => Console.print("error {refusal.name}")
-        io.Error(error) => fail error
-        store.NeedsRecovery(_) => panic("the driver went on after a write that stopped partway")
-      }
-    }
+    reply = answer(edit cues, line) else continue
+    Console.print(reply.text())
+    if reply is :cut { return 3 }
   }
 
   0
 }
 
-fn answer(edit cues: Store, line: [u8]) {
-  command = commands.parse(line) else return
+type Reply = ok | written(count: Size) | found(Slot) | cut | refused(word: Text)
+
+// Returns none for a blank line.
+fn answer(edit cues: Store, line: [u8]) -> Reply? {
+  perform(edit cues, try commands.parse(line)) catch failure {
+    match failure {
+      commands.Mistake(mistake) => :refused(mistake.name)
+      rules.Refusal(refusal) => :refused(refusal.name)
+      io.Error(error) => fail error
+      store.NeedsRecovery(_) => panic("the driver went on after a write that stopped partway")
+    }
+  }
+}
+
+fn perform(edit cues: Store, command: Command) -> Reply {
   match command {
     :write(entries) => {
       cues.write(entries)
-      Console.print("ok {entries.size}")
+      :written(entries.size)
     }
-    :get(page) => Console.print(describe(cues.get(page)))
+    :get(page) => :found(cues.get(page))
+    :cut(max_bytes, entries) => {
+      cues.cut(entries, max_bytes)
+      :cut
+    }
+    :flip(page) => {
+      cues.flip(page)
+      :ok
+    }
+    :hold => {
+      cues.hold()
+      :ok
+    }
+    :rewind => {
+      cues.rewind()
+      :ok
+    }
+  }
+}
+
+fn Reply.text(self) -> Text {
+  match self {
+    :ok => "ok"
+    :written(count) => "ok {count}"
+    :found(:empty) => "empty"
+    :found(:damaged) => "damaged"
+    :found(:valid(record)) => "v{record.version} {record.entry}"
+    :cut => "cut"
+    :refused(word) => "error {word}"
   }
 }
 
@@ -53,12 +89,4 @@ table stage_word(stage: Stage) -> Str {
   :empty => "none"
   :ok(_) => "ok"
   :bad   => "bad"
-}
-
-fn describe(slot: Slot) -> Text {
-  match slot {
-    :empty => "empty"
-    :damaged => "damaged"
-    :valid(record) => "v{record.version} {record.entry}"
-  }
 }

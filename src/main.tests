@@ -35,6 +35,64 @@ test "cues are written, read, and still there in the next run" with scenarios {
   })
 }
 
+test "a torn slot is restored, a torn stage is ignored, and damage is refused" with scenarios {
+  with_driver(() => {
+    expect_session("stage none restored 0", [("write 7:L:12:255:3000 2:M:3:4500:8000", "ok 2")])
+    expect run_command("d", input: "cut 76 7:L:12:9:0\nget 7\n")
+      == CommandResult { exit_code: 3, stdout: "stage ok restored 0\ncut\n" }
+    expect_session(
+      "stage ok restored 1",
+      [("get 7", "v2 7:L:12:9:0"), ("cut 55 7:L:12:100:0", "cut")],
+      exit_code: 3,
+    )
+    expect_session("stage bad restored 0", [
+      ("get 7", "v2 7:L:12:9:0"),
+      ("flip 2", "ok"),
+      ("get 2", "damaged"),
+      ("write 7:L:12:1:0 2:M:3:0:0", "error damaged"),
+      ("get 7", "v2 7:L:12:9:0"),
+    ])
+  })
+}
+
+test "a stale stage repairs damage, and leaves a newer page alone" with scenarios {
+  with_driver(() => {
+    expect_session("stage none restored 0", [
+      ("write 1:L:1:10:0 2:M:2:20:0", "ok 2"),
+      ("hold", "ok"),
+      ("write 1:L:1:99:5", "ok 1"),
+      ("rewind", "ok"),
+      ("flip 2", "ok"),
+    ])
+    expect_session("stage ok restored 1", [("get 1", "v2 1:L:1:99:5"), ("get 2", "v1 2:M:2:20:0")])
+  })
+}
+
+test "a cut between two slots is finished by recovery" with scenarios {
+  with_driver(() => {
+    expect_session(
+      "stage none restored 0",
+      [("cut 142 9999:M:512:65535:999999 0:L:1:0:0", "cut")],
+      exit_code: 3,
+    )
+    expect_session("stage ok restored 1", [
+      ("get 0", "v1 0:L:1:0:0"),
+      ("get 9999", "v1 9999:M:512:65535:999999"),
+    ])
+  })
+}
+
+test "a refused cut just gives its error, and a roomy one still exits" with scenarios {
+  with_driver(() => {
+    expect_session(
+      "stage none restored 0",
+      [("cut 0 1:L:1:256:0", "error range"), ("cut 99999999999999999999999 1:L:1:5:0", "cut")],
+      exit_code: 3,
+    )
+    expect_session("stage ok restored 0", [("get 1", "v1 1:L:1:5:0")])
+  })
+}
+
 test "a refused command gives its error, and the driver goes on" with scenarios {
   with_driver(() => {
     expect_session("stage none restored 0", [
@@ -45,6 +103,7 @@ test "a refused command gives its error, and the driver goes on" with scenarios 
       ("write 1:L:1:1:0 1:L:2:2:0", "error duplicate"),
       ("get 10000", "error range"),
       ("get 1 2", "error malformed"),
+      ("cut 5", "error missing"),
       ("get 1", "empty"),
     ])
   })

@@ -1,6 +1,7 @@
 // The library: cue pages in a folder, where each batch is staged before it's written in place.
 // A call fails with an `io.Error` if a file can't be opened, read, written or synced.
 import io
+import system
 import ./cue { Batch, Entry, Page, Record, Slot }
 import ./layout { Stage }
 import ./rules
@@ -11,6 +12,8 @@ pub type Store {
 
   // Set while the files may hold part of a batch, so it stays set if a write stops partway.
   needs_recovery: Bool = false,
+
+  held: List<u8> = [],  // for the drills `hold` and `rewind`
 }
 
 // A write stopped partway, and the folder has to be opened again. Until then a read could show half
@@ -39,14 +42,47 @@ pub fn Store.get(self, page: Page) -> Slot {
 
 // Stores all of the entries durably, or fails with a `rules.Refusal` and changes nothing.
 pub fn Store.write(edit self, entries: [Entry]) {
+  @write_at_most(entries, system.no_limit)
+  @needs_recovery = false
+}
+
+// A fault drill: acts as `write`, but stops after this many bytes, counted across both files.
+// Unless the batch is refused, the folder then has to be opened again.
+pub fn Store.cut(edit self, entries: [Entry], max_bytes: Size) {
+  @write_at_most(entries, max_bytes)
+}
+
+// A fault drill: inverts the first byte of the page's slot.
+pub fn Store.flip(self, page: Page) {
+  var first = [u8(0)]  // It stays zero if the file ends before it.
+  _ = @pages.read_at(layout.slot_offset(page), edit first)
+  @pages.write_at(layout.slot_offset(page), [~first[0]])
+  @pages.sync()
+}
+
+// A fault drill: remembers the staging file's bytes, whatever they are.
+pub fn Store.hold(edit self) { @held = @stage.read_all() }
+
+// A fault drill: puts back the bytes that `hold` remembered, if any.
+pub fn Store.rewind(self) { @replace_stage(@held) }
+
+// R6. `write` and `cut` share this, so that the drill tears the same code that a power cut would.
+fn Store.write_at_most(edit self, entries: [Entry], max_bytes: Size) {
   if @needs_recovery { fail NeedsRecovery {} }
   batch = @plan(entries)
+  staged = layout.encode_stage(batch)
 
   @needs_recovery = true
-  @replace_stage(layout.encode_stage(batch))
-  for record in batch { @write_slot(record) }
+  @replace_stage(staged.first_items(max_bytes))
+
+  var bytes_left = max_bytes - staged.size
+  for record in batch {
+    if bytes_left <= 0 { break }
+    @write_slot(record, max_bytes: bytes_left)
+    bytes_left -= layout.record_size
+  }
+
   @pages.sync()
-  @needs_recovery = false
 }
 
 // R7. The run that left the files may have been killed before either of its syncs.
@@ -80,8 +116,9 @@ fn Store.read_slot(self, page: Page) -> Slot {
   layout.decode_slot(page, bytes[..size])
 }
 
-fn Store.write_slot(self, record: Record) {
-  @pages.write_at(layout.slot_offset(record.page()), layout.encode_record(record))
+fn Store.write_slot(self, record: Record, max_bytes: Size = layout.record_size) {
+  bytes = layout.encode_record(record)
+  @pages.write_at(layout.slot_offset(record.page()), bytes.first_items(max_bytes))
 }
 
 fn Store.read_stage(self) -> Stage {

@@ -97,3 +97,43 @@ test "after a write fails partway, the store does nothing until it's opened agai
   reopened = open_store()
   expect (reopened.get(1) is :valid(_)) == (reopened.get(2) is :valid(_))
 }
+
+test "a cut writes just the first bytes of the stage and then of the slots" {
+  batch: Batch = [light_record(0), light_record(1)]
+  whole = layout.encode_stage(batch) + batch.flat_map(record => layout.encode_record(record))
+  max_bytes = each(0..190)
+  var store = open_store()
+  store.cut([light(1), light(0)], max_bytes)
+  expect file("stage") + file("pages") == whole.first_items(max_bytes)
+  expect file("stage").size == min(max_bytes, 99)
+  expect store.get(0) fails NeedsRecovery { .. }
+}
+
+test "a cut doesn't extend the file for a slot that it never reaches" {
+  var store = open_store()
+  store.cut([light(0), light(9)], 99 + 43)
+  expect file("pages").size == 43
+}
+
+test "a flip extends the file only to the slot's first byte, and a second one undoes it" {
+  store = open_store()
+  store.flip(2)
+  expect file("pages") == List.filled(86, u8(0)) + [0xff] and store.get(2) == :damaged
+  store.flip(2)
+  expect store.get(2) == :empty
+}
+
+test "rewind puts back what was held, however long, and empties the stage if nothing was" {
+  junk = "junk".repeat(2000)
+  Fs.write_file("d/stage", junk)
+  var store = open_store()
+  store.hold()
+  for _ in 0..2 {
+    store.write([light(1)])
+    store.rewind()
+    expect file("stage") == junk.bytes
+  }
+
+  open_store().rewind()
+  expect file("stage").is_empty()
+}
