@@ -5,6 +5,11 @@
   damaged slot. So after `hold`, a second write, `rewind` and `flip`, reopening shows the older
   cue, and its next version number is used twice. It takes a stale stage and damage together. The
   program follows R7.
+- **Should a batch outlast a failed sync that's followed by a power cut?** Bytes whose sync failed
+  can still read back, though no later sync saves them. The next run takes them for saved, and a
+  power cut after that can lose or damage those pages. Mending it takes a rollback or a rewrite, but
+  the spec says to leave the files as a kill would, and R7 copies nothing over an equal version. The
+  program follows the spec, so after `storage` from a failing disk, don't rely on rules 1 and 2.
 
 ## Rules that must always hold
 1. A scene is never half changed. After a kill or a power cut, even during recovery, a batch is

@@ -96,6 +96,7 @@ test "after a write fails partway, the store does nothing until it's opened agai
 
   reopened = open_store()
   expect (reopened.get(1) is :valid(_)) == (reopened.get(2) is :valid(_))
+  expect reopen().restored == 0
 }
 
 test "a cut writes just the first bytes of the stage and then of the slots" {

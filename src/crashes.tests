@@ -1,0 +1,115 @@
+// P3 and P4: whenever the library is stopped, a batch is there wholly or not at all.
+import io
+import system { FakeDisk }
+import ./cue { Entry, Slot }
+import ./samples { light, light_record }
+import ./store { Store }
+
+with Fs, Disk, FileInfo, FileControl = FakeDisk.new()
+
+// Page 11's slot crosses a 512-byte sector, and page 95's a 4,096-byte block. With this many pages
+// the stage spans sectors too. Page 200 is beyond the end of the file when the batch begins.
+const old_pages: List<Int> = [0, 1, 2, 3, 4, 5, 6, 7, 8, 9, 11, 95]
+const batch_pages: List<Int> = old_pages + [200]
+const bystander = 10  // It shares a sector with the batch, and has no staged copy.
+
+const old_level = 10
+const new_level = 20
+
+fn lights(pages: [Int], level: Int) -> List<Entry> { pages.map(page => light(page, level)) }
+
+fn open_store() -> Store { store.open("d").0 }
+
+fn store_with_old_scene() -> Store {
+  var cues = open_store()
+  cues.write([light(bystander)])
+  cues.write(lights(old_pages, old_level))
+  cues
+}
+
+fn shows_old_scene(cues: Store) -> Bool {
+  old_pages.all(page => cues.get(page) == :valid(light_record(page, 1, old_level)))
+    and cues.get(200) == :empty
+}
+
+fn shows_new_scene(cues: Store) -> Bool {
+  old_pages.all(page => cues.get(page) == :valid(light_record(page, 2, new_level)))
+    and cues.get(200) == :valid(light_record(200, 1, new_level))
+}
+
+// Reopens the folder, checks P3 and P4, and returns whether the batch is there.
+fn has_batch_after_recovery() -> Bool {
+  cues = open_store()
+  has_batch = shows_new_scene(cues)
+  expect has_batch or shows_old_scene(cues)
+  expect cues.get(bystander) == :valid(light_record(bystander))
+  expect store.open("d").1.restored == 0
+  has_batch
+}
+
+// Tries the batch, and returns whether it was acknowledged.
+fn write_batch(edit cues: Store) -> Bool {
+  cues.write(lights(batch_pages, new_level)) catch io.Error(_) { return false }
+  true
+}
+
+// A write makes 17 changes: a truncation, the stage, a sync, 13 slots and a sync. A recovery makes
+// fewer than 22.
+const changes_in_write = 17
+const changes_in_recovery = 22
+
+test "a write torn at any byte is there exactly if its stage was whole" {
+  stage_size = 43 * batch_pages.size + 13
+  max_bytes = each(0..=1131)
+  var cues = store_with_old_scene()
+  cues.cut(lights(batch_pages, new_level), max_bytes)
+  expect has_batch_after_recovery() == (max_bytes >= stage_size)
+}
+
+test "the power fails at any point in a write" {
+  var cues = store_with_old_scene()
+  changes = each(0..=changes_in_write)
+  Disk.power_loss_after = changes
+  was_acknowledged = write_batch(edit cues)
+  expect was_acknowledged == (changes == changes_in_write)
+
+  Disk.restart(each(0..20))
+  expect has_batch_after_recovery() or not was_acknowledged
+}
+
+// Returns the disk as a kill would leave it: what was written is readable, but may not be durable.
+fn disk_after_killed_write(changes: Int) -> FakeDisk {
+  var cues = store_with_old_scene()
+  Disk.snapshot_at = changes
+  expect write_batch(edit cues)
+  Disk.at_snapshot()
+}
+
+test "a write is killed at any point, and then the power fails at any point in recovery" {
+  with Fs, Disk, FileInfo, FileControl = disk_after_killed_write(each(0..changes_in_write)) {
+    changes = each(0..=changes_in_recovery)
+    Disk.power_loss_after = changes
+    _ = store.open("d") catch io.Error(_) { expect changes < changes_in_recovery }
+    Disk.restart(each(0..4))
+    _ = has_batch_after_recovery()
+  }
+}
+
+test "the scene that recovery shows outlasts a power cut in the next write" {
+  with Fs, Disk, FileInfo, FileControl = disk_after_killed_write(each(0..changes_in_write)) {
+    has_batch = has_batch_after_recovery()
+
+    var cues = open_store()
+    Disk.power_loss_after = each(0..4)
+    expect cues.write([light(300)]) fails io.Error { .. }
+    Disk.restart(each(0..8))
+    expect has_batch_after_recovery() == has_batch
+  }
+}
+
+test "the first write to a new folder outlasts a power cut" {
+  var cues = open_store()
+  cues.write([light(1)])
+  Disk.restart(each(0..8))
+  expect open_store().get(1) == :valid(light_record(1))
+}
