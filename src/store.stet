@@ -42,6 +42,15 @@ pub fn Store.get(self, page: Page) -> Slot {
 
 // Stores all of the entries durably, or fails with a `rules.Refusal` and changes nothing.
 pub fn Store.write(edit self, entries: [Entry]) {
+  // It only succeeds once `pages` has been synced, and a refusal touches neither file.
+  claim if succeeds {
+    last io.File.sync(file) returned _ and identical(file, @pages)
+  }
+
+  claim if fails rules.Refusal(_) {
+    io.File.write_at never called and io.File.resize never called
+  }
+
   @write_at_most(entries, system.no_limit)
   @needs_recovery = false
 }
@@ -68,6 +77,17 @@ pub fn Store.rewind(self) { @replace_stage(@held) }
 
 // R6. `write` and `cut` share this, so that the drill tears the same code that a power cut would.
 fn Store.write_at_most(edit self, entries: [Entry], max_bytes: Size) {
+  // No slot is touched until the stage is synced, and every slot that's written is then synced.
+  claim before Store.write_slot(_, _, _) {
+    last io.File.sync(file) returned _ and identical(file, old @stage)
+  }
+
+  claim if succeeds {
+    after Store.write_slot(_, _, _) returned _ {
+      last io.File.sync(file) returned _ and identical(file, @pages)
+    }
+  }
+
   if @needs_recovery { fail NeedsRecovery {} }
   batch = @plan(entries)
   staged = layout.encode_stage(batch)
@@ -87,6 +107,21 @@ fn Store.write_at_most(edit self, entries: [Entry], max_bytes: Size) {
 
 // R7. The run that left the files may have been killed before either of its syncs.
 fn Store.recover(self) -> Recovery {
+  // It copies only from a stage that it has synced, and only what the restore decision allows.
+  claim before Store.write_slot(_, _, _) {
+    last io.File.sync(file) returned _ and identical(file, @stage)
+  }
+
+  claim before Store.write_slot(_, record, _) {
+    last Store.read_slot(_, page) returned slot
+      and page == record.page()
+      and rules.may_restore(slot, record.version)
+  }
+
+  claim if succeeds {
+    last io.File.sync(file) returned _ and identical(file, @pages)
+  }
+
   stage = @read_stage()
   var restored = 0
   if stage is :ok(batch) {
