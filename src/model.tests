@@ -1,0 +1,161 @@
+// Compares the driver's output and files with a plain model, which is written from SPEC.md and
+// calls none of the program's code. It never parses: bytes are valid if it once made them.
+import server/scenarios { CommandResult, read_file_bytes, run_command }
+import ./main as driver
+
+type FewPages = Int where 0 <= it <= 3   // So that steps often meet on one page.
+type CutSize = Int where 0 <= it <= 280  // A write of three cues has 271 bytes.
+type Cue { page: FewPages, is_motor: Bool, value: u8, is_too_bright: Bool }
+type Cues = one(Cue) | two(Cue, Cue) | three(Cue, Cue, Cue)
+
+type Step =
+  | write(Cues)
+  | cut(CutSize, Cues)
+  | get(FewPages)
+  | flip(FewPages)
+  | hold
+  | rewind
+  | reopen
+
+fn Cues.list(self) -> List<Cue> {
+  match self {
+    :one(a) => [a]
+    :two(a, b) => [a, b]
+    :three(a, b, c) => [a, b, c]
+  }
+}
+
+fn Cue.letter(self) -> Str {
+  if @is_motor { "M" } else { "L" }
+}
+
+fn Cue.number(self) -> Int {
+  Int(@value) + if @is_too_bright { 256 } else { 0 }
+}
+
+fn Cue.word(self) -> Text { "{@page}:{@letter()}:512:{@number()}:40" }
+
+fn Step.line(self) -> Text {
+  match self {
+    :write(cues) => "write {cues.list().map(cue => cue.word()).join(" ")}"
+    :cut(size, cues) => "cut {size} {cues.list().map(cue => cue.word()).join(" ")}"
+    :get(page) => "get {page}"
+    :flip(page) => "flip {page}"
+    :hold => "hold"
+    :rewind => "rewind"
+    :reopen => ""
+  }
+}
+
+fn bitwise_checksum(text: Str) -> Text {
+  var crc: u32 = 0xFFFF_FFFF
+  for byte in text.bytes {
+    crc ^= u32(byte)
+    for _ in 0..8 {
+      crc = if (crc & 1) == 1 { (crc >> 1) ^ 0xEDB8_8320 } else { crc >> 1 }
+    }
+  }
+
+  Int(~crc).hex(8).upper_ascii()
+}
+
+type Stored { cue: Cue, version: Int }
+
+fn Stored.line(self) -> Text {
+  fields =
+    "000{@cue.page} {@version.zero_pad(9)} {@cue.letter()} 512 {@cue.number().zero_pad(5)} 000040 "
+  "{fields}{bitwise_checksum(fields)}\n"
+}
+
+type Model {
+  pages: List<u8> = [],
+  stage: Text = "",
+  held: Text = "",
+  known_records: Map<List<u8>, Stored> = Map(),
+  known_stages: Map<Text, List<Stored>> = Map(),
+}
+
+fn Model.slot(self, page: Int) -> List<u8> {
+  List.filled_by(43, at => @pages.get(43 * page + at) else 0)
+}
+
+fn Model.stored(self, page: Int) -> Stored? { try @known_records.get(@slot(page)) }
+fn Model.version(self, page: Int) -> Int { @stored(page)?.version else 0 }
+
+fn Model.is_damaged(self, page: Int) -> Bool {
+  @stored(page) is none and @slot(page).any(byte => byte != 0)
+}
+
+fn Model.put(edit self, page: Int, bytes: [u8]) {
+  for at, byte in bytes {
+    while @pages.size <= 43 * page + at { @pages.push(0) }
+    @pages[43 * page + at] = byte
+  }
+}
+
+// Returns the first line of a run.
+fn Model.reopen(edit self) -> Text {
+  @held = ""
+  if @stage.is_empty() { return "stage none restored 0" }
+  staged = copy (@known_stages.get(@stage) else return "stage bad restored 0")
+  behind = staged.filter(record => @version(record.cue.page) < record.version)
+  for record in behind { @put(record.cue.page, record.line()) }
+  "stage ok restored {behind.size}"
+}
+
+fn Model.write(edit self, cues: [Cue], budget: Int, done: Str) -> Text {
+  if cues.any(cue => not cue.is_motor and cue.number() > 255) { return "error range" }
+  if Set.of(cues.map(cue => cue.page)).size < cues.size { return "error duplicate" }
+  if cues.any(cue => @is_damaged(cue.page)) { return "error damaged" }
+
+  records =
+    cues.sorted_by(cue => cue.page).map(cue => Stored { cue, version: @version(cue.page) + 1 })
+  lines = records.map(record => record.line()).join("")
+  stage = "{lines}END {bitwise_checksum(lines)}\n"
+  @known_stages[stage] = records
+  @stage = stage.first_bytes(budget)
+  for at, record in records {
+    @known_records[record.line().into_bytes()] = record
+    @put(record.cue.page, record.line().first_bytes(max(budget - stage.size - 43 * at, 0)))
+  }
+
+  done
+}
+
+// Returns none if the step is to end the input.
+fn Model.answer(edit self, step: Step) -> Text? {
+  match step {
+    :write(cues) => return @write(cues.list(), 1000, "ok {cues.list().size}")
+    :cut(size, cues) => return @write(cues.list(), size, "cut")
+    :get(page) if @stored(page) is some(record) => return "v{record.version} {record.cue.word()}"
+    :get(page) => return if @is_damaged(page) { "damaged" } else { "empty" }
+    :flip(page) => @put(page, [255 - @slot(page)[0]])
+    :hold => @held = @stage
+    :rewind => @stage = @held
+    :reopen => return none
+  }
+
+  "ok"
+}
+
+test "the driver's answers and files match the model's" (steps: List<Step>) with scenarios {
+  // The last run only recovers and reads every page.
+  all_steps = steps + [Step.reopen] + List.filled_by(4, page => Step.get(page)) + [Step.reopen]
+  scenarios.run(driver.main, autostart: false, () => {
+    var model = Model {}, input = ""
+    var stdout = "{model.reopen()}\n"
+    for step in all_steps {
+      input.add("{step.line()}\n")
+      answer = model.answer(step)
+      if answer is some(line) { stdout.add("{line}\n") }
+      if answer is none or answer == "cut" {
+        exit_code = if answer is none { 0 } else { 3 }
+        expect run_command("d", input: input) == CommandResult { exit_code, stdout }
+        expect read_file_bytes("d/pages") == model.pages
+        expect read_file_bytes("d/stage") == copy model.stage.bytes
+        input = ""
+        stdout = "{model.reopen()}\n"
+      }
+    }
+  })
+}
