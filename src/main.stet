@@ -21,16 +21,23 @@ fn main() -> u8 {
 // Returns the exit code.
 fn run(folder: Path) -> u8 {
   (opened, recovery) = store.open(folder)
-  Console.print("stage {stage_word(recovery.stage)} restored {recovery.restored}")
+  print_now("stage {stage_word(recovery.stage)} restored {recovery.restored}")
 
   var cues = opened, input = io.stdin()
   while input.read_until('\n') is some(line) {
     reply = answer(edit cues, line) else continue
-    Console.print(reply.text())
+    print_now(reply.text())
     if reply is :cut { return 3 }
   }
 
   0
+}
+
+// A kill would lose buffered answers, and with them the record of which writes were done. If output
+// is lost, the runtime says so as the program ends.
+fn print_now(line: Str) {
+  Console.print(line)
+  _ = Stdout.flush()
 }
 
 type Reply = ok | written(count: Size) | found(Slot) | cut | refused(word: Text)
