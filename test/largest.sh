@@ -1,0 +1,42 @@
+#!/bin/sh
+# Runs the largest inputs through the built program, $PROGRAM. It starts in an empty folder.
+set -eu
+
+# Prints entries for the pages from $1 to $2, in descending order and on one line.
+entries() { seq "$2" -1 "$1" | sed 's/$/:M:512:65535:999999/' | tr '\n' ' '; }
+
+# Runs the driver on the file `in`, and checks its exit code and that it prints the file `expected`.
+expect_run() {
+  code=0
+  "$PROGRAM" d < in > out || code=$?
+  [ "$code" = "$1" ] || { echo "expected exit code $1, but got $code"; exit 1; }
+  cmp expected out
+}
+
+# Fill every page. The last full batch is cut one byte after its stage.
+{
+  echo "write $(entries 9984 9999)"
+  for first in $(seq 64 64 9920); do echo "write $(entries "$first" $((first + 63)))"; done
+  echo "cut 2766 $(entries 0 63)"
+} > in
+{ echo "stage none restored 0"; echo "ok 16"; yes "ok 64" | head -n 155; echo cut; } > expected
+expect_run 3
+[ "$(wc -c < d/pages)" -eq 430000 ]
+[ "$(wc -c < d/stage)" -eq 2765 ]
+
+# Recover that batch, and read every page 20 times.
+for _ in $(seq 20); do seq 0 9999; done > pages
+sed 's/^/get /' pages > in
+{ echo "stage ok restored 64"; sed 's/.*/v1 &:M:512:65535:999999/' pages; } > expected
+expect_run 0
+
+# Lines and numbers have no limit on their length, and a mistake at the very end still wins.
+{
+  echo "write $(entries 0 64)"
+  echo "write $(entries 0 299999)"
+  echo "write $(entries 0 299999) 1:X:1:0:0"
+  echo "get $(yes 0 | head -n 1000000 | tr -d '\n')7"
+} > in
+printf '%s\n' "stage ok restored 0" "error range" "error range" "error malformed" \
+  "v1 7:M:512:65535:999999" > expected
+expect_run 0
