@@ -19,3 +19,19 @@
 4. A refused command changes nothing, and a good batch is never refused.
 5. A page's version starts at 1 and rises by exactly one with each write.
 6. A damaged page is never shown as a cue, and doesn't stop the other pages from working.
+
+## Other rules
+- Only a space separates words. A tab or a CR is part of a word, so a line of tabs isn't blank.
+- A last line without its LF is still a command.
+- A number may have any count of digits, including leading zeros. A huge one is `range`, not
+  `malformed`. A sign makes it `malformed`.
+- A stage with no records, more than 64, or a page twice is `bad`.
+- `cut` prints `cut` and exits 3 even if BYTES is enough for the whole write. `cut 0` still empties
+  the stage.
+- `cut`, `flip` and `rewind` sync what they write.
+- Each answer is written out before the next command begins.
+- The argument is always the folder, even if it's `--help`. Missing folders above it are created.
+- `storage` also covers a write that fails, standard input that can't be read, and a `pages` or
+  `stage` that links out of the folder.
+- If standard output can't be written, the driver carries on, and exits 101 in place of 0. A closed
+  pipe ends it at once.
