@@ -72,13 +72,33 @@ pub fn decode_slot(page: Page, bytes: [u8]) -> Slot {
 }
 
 pub fn encode_stage(batch: Batch) -> List<u8> {
+  claim result == stage_bytes(batch)
+
   records = batch.flat_map(record => encode_record(record))
   concat([records, "END ", checksum(records), "\n"])
 }
 
 fn decode_batch(bytes: [u8]) -> Batch? {
+  claim every batch: Batch { (result == batch) == (bytes == stage_bytes(batch)) }
+
+  prove every batch: Batch {
+    if bytes == stage_bytes(batch) { has_lines_of(bytes, batch) }
+  } by {
+    lines_are_in_place(batch)
+  }
+
   var records = List<Record>()
   for line in (try bytes.slice(0, bytes.size - end_line_size)).chunks(record_size) {
+    invariant every batch: Batch {
+      if bytes == stage_bytes(batch) {
+        records.size + _rest.remaining().size == batch.size
+          and records == batch[..records.size]
+          and every at, chunk in _rest.remaining() {
+            chunk == record_bytes(batch[records.size + at])
+          }
+      }
+    }
+
     records.push(try decode_record(line))
   }
 
@@ -88,17 +108,37 @@ fn decode_batch(bytes: [u8]) -> Batch? {
 }
 
 pub fn decode_stage(bytes: [u8]) -> Stage {
+  // R4, both ways: nothing else is taken for a whole stage, nor a whole one for bad.
   claim (result is :empty) == bytes.is_empty()
-  claim if result is :ok(batch) { encode_stage(batch) == bytes }
+  claim every batch: Batch { (result == :ok(batch)) == (bytes == stage_bytes(batch)) }
 
   if bytes.is_empty() { return :empty }
   if decode_batch(bytes) is some(batch) { :ok(batch) } else { :bad }
+}
+
+// The harm: recovery never takes the first part of a batch for all of it, whatever its checksum.
+pub proof fn a_stage_cut_short_is_not_ok(batch: Batch, bytes: [u8]) {
+  require bytes.is_prefix_of(stage_bytes(batch)), bytes != stage_bytes(batch)
+
+  claim decode_stage(bytes) is not :ok(_)
+
+  // Where the shorter batch's END line would begin, there's a digit of the next record's page.
+  if decode_stage(bytes) is :ok(shorter) {
+    lines_are_in_place(batch)
+    lines_are_in_place(shorter)
+    prove bytes == stage_bytes(shorter) and shorter.size < batch.size
+    prove bytes[43 * shorter.size] == 'E'
+    fields_read_back(batch[shorter.size])
+    prove bytes[43 * shorter.size] == record_bytes(batch[shorter.size])[0]
+  }
 }
 
 // The claims' terms. They follow SPEC.md, and call none of the code that they judge.
 
 // R1.
 pub spec fn record_bytes(record: Record) -> [u8] {
+  opaque
+
   claim result.size == 43
 
   fields_of(record) + checksum_of(fields_of(record)) + ['\n']
@@ -122,6 +162,15 @@ spec fn fields_of(record: Record) -> [u8] {
     + zero_padded(record.entry.fade, 6)
     + [' ']
 }
+
+// R4.
+pub spec fn stage_bytes(records: [Record]) -> [u8] {
+  claim result.size == 43 * records.size + 13 by { lines_are_in_place(records) }
+
+  lines_of(records) + "END " + checksum_of(lines_of(records)) + ['\n']
+}
+
+spec fn lines_of(records: [Record]) -> [u8] { records.flat_map(record => record_bytes(record)) }
 
 // R2.
 spec fn checksum_of(bytes: [u8]) -> [u8] {
@@ -156,4 +205,20 @@ proof fn fields_read_back(record: Record) {
   number_reads_back(record.entry.target, 3)
   number_reads_back(record.entry.value, 5)
   number_reads_back(record.entry.fade, 6)
+}
+
+spec fn has_lines_of(bytes: [u8], records: [Record]) -> Bool {
+  bytes.size >= 43 * records.size
+    and every at, record in records { bytes[43 * at..43 * at + 43] == record_bytes(record) }
+}
+
+proof fn lines_are_in_place(records: [Record]) {
+  claim lines_of(records).size == 43 * records.size
+  claim has_lines_of(lines_of(records), records)
+
+  if records.size > 0 {
+    earlier = records[..records.size - 1]
+    lines_are_in_place(earlier)
+    prove lines_of(records) == lines_of(earlier) + record_bytes(records[records.size - 1])
+  }
 }
