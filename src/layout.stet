@@ -109,8 +109,7 @@ fn decode_batch(bytes: [u8]) -> Batch? {
 
 pub fn decode_stage(bytes: [u8]) -> Stage {
   // R4, both ways: nothing else is taken for a whole stage, nor a whole one for bad.
-  claim (result is :empty) == bytes.is_empty()
-  claim every batch: Batch { (result == :ok(batch)) == (bytes == stage_bytes(batch)) }
+  claim is_stage_in(result, bytes)
 
   if bytes.is_empty() { return :empty }
   if decode_batch(bytes) is some(batch) { :ok(batch) } else { :bad }
@@ -133,7 +132,7 @@ pub proof fn a_stage_cut_short_is_not_ok(batch: Batch, bytes: [u8]) {
   }
 }
 
-// The claims' terms. They follow SPEC.md, and call none of the code that they judge.
+// The claims' terms. They take their numbers from SPEC.md, and not from the code that they judge.
 
 // R1.
 pub spec fn record_bytes(record: Record) -> [u8] {
@@ -161,6 +160,19 @@ spec fn fields_of(record: Record) -> [u8] {
     + [' ']
     + zero_padded(record.entry.fade, 6)
     + [' ']
+}
+
+// R3: what this page's slot is, if the file `pages` holds these bytes. That `decode_slot` reads
+// them rightly is its own claim.
+pub spec fn slot_in(file: [u8], page: Int) -> Slot {
+  if not 0 <= page <= 9999 { return :empty }
+  decode_slot(page, file[min(43 * page, file.size)..min(43 * page + 43, file.size)])
+}
+
+// R4: whether this is what the stage is, if its file holds these bytes.
+pub spec fn is_stage_in(stage: Stage, file: [u8]) -> Bool {
+  (stage is :empty) == (file.size == 0)
+    and every batch: Batch { (stage == :ok(batch)) == (file == stage_bytes(batch)) }
 }
 
 // R4.

@@ -32,31 +32,11 @@ pub fn is_in_range(entries: [Entry]) -> Bool {
 pub fn plan(entries: [Entry], slots: [Slot]) -> Batch {
   require slots.size == entries.size
 
-  // P2: it refuses exactly when one of failures 4 to 7 applies, and names the first.
-  claim if has_range_error(entries) {
-    fails Refusal.range
-  } else if repeats_a_page(entries) {
-    fails Refusal.duplicate
-  } else if any slot in slots { slot is :damaged } {
-    fails Refusal.damaged
-  } else if any slot in slots { version_in(slot) + 1 > 999_999_999 } {
-    fails Refusal.full
+  // P2.
+  claim if first_refusal(entries, slots) is some(refusal) {
+    fails refusal
   } else {
-    succeeds
-  }
-
-  // P2: otherwise each entry has one record, with the next version, and the pages rise.
-  claim if succeeds { result.size == entries.size }
-  claim if succeeds {
-    every at, entry in entries {
-      any record in result {
-        record.entry == entry and record.version == version_in(slots[at]) + 1
-      }
-    }
-  }
-
-  claim if succeeds {
-    every at in 1..result.size { result[at - 1].entry.page < result[at].entry.page }
+    succeeds and is_plan_for(result, entries, slots)
   }
 
   // The harm: nothing is stored that wasn't asked for, and if the write is cut short, recovery
@@ -95,6 +75,26 @@ fn has_duplicate(entries: [Entry]) -> Bool {
 }
 
 // The claims' terms. They take their numbers from SPEC.md, and not from the code that they judge.
+
+// The first of failures 4 to 7 that applies, if any does.
+pub spec fn first_refusal(entries: [Entry], slots: [Slot]) -> Refusal? {
+  if has_range_error(entries) { return :range }
+  if repeats_a_page(entries) { return :duplicate }
+  if any slot in slots { slot is :damaged } { return :damaged }
+  if any slot in slots { version_in(slot) + 1 > 999_999_999 } { return :full }
+  none
+}
+
+// Each entry has one record, with the version after its slot's, and the pages rise.
+pub spec fn is_plan_for(records: [Record], entries: [Entry], slots: [Slot]) -> Bool {
+  records.size == entries.size == slots.size
+    and (every at, entry in entries {
+      any record in records {
+        record.entry == entry and record.version == version_in(slots[at]) + 1
+      }
+    })
+    and every at in 1..records.size { records[at - 1].entry.page < records[at].entry.page }
+}
 
 spec fn has_range_error(entries: [Entry]) -> Bool {
   entries.size < 1 or entries.size > 64 or any entry in entries { has_bad_field(entry) }

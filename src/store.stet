@@ -36,6 +36,13 @@ pub fn open(folder: Path) -> (Store, Recovery) {
 }
 
 pub fn Store.get(self, page: Page) -> Slot {
+  // It gives what the page's own slot holds. It never repairs (R8), and damage never makes it fail.
+  claim never uses files except [files.read]
+  claim fails == (@needs_recovery or io.File.read_at failed _)
+  claim every pages: List<u8> {
+    if succeeds and io.holds(@pages.name, pages) { result == layout.slot_in(pages, page) }
+  }
+
   if @needs_recovery { fail NeedsRecovery {} }
   @read_slot(page)
 }
@@ -140,12 +147,33 @@ fn Store.recover(self) -> Recovery {
 }
 
 fn Store.plan(self, entries: [Entry]) -> Batch {
+  // P2, of the slots that the file holds.
+  claim never uses files except [files.read]
+  claim every pages: List<u8> {
+    if io.holds(@pages.name, pages) and io.File.read_at never failed {
+      if rules.first_refusal(entries, slots_of(entries, pages)) is some(refusal) {
+        fails rules.Refusal(given) and given == refusal
+      } else {
+        succeeds and rules.is_plan_for(result, entries, slots_of(entries, pages))
+      }
+    }
+  }
+
   // A page that's out of range has no slot to read.
   if not rules.is_in_range(entries) { fail rules.Refusal.range }
-  rules.plan(entries, entries.map(entry => @read_slot(entry.page)))
+  slots = entries.map(entry => @read_slot(entry.page))
+  prove every pages: List<u8> {
+    if io.holds(@pages.name, pages) { slots == slots_of(entries, pages) }
+  }
+
+  rules.plan(entries, slots)
 }
 
 fn Store.read_slot(self, page: Page) -> Slot {
+  claim every pages: List<u8> {
+    if succeeds and io.holds(@pages.name, pages) { result == layout.slot_in(pages, page) }
+  }
+
   var bytes = [u8(0); layout.record_size]
   size = @pages.read_at(layout.slot_offset(page), edit bytes)
   layout.decode_slot(page, bytes[..size])
@@ -157,6 +185,10 @@ fn Store.write_slot(self, record: Record, max_bytes: Size = layout.record_size) 
 }
 
 fn Store.read_stage(self) -> Stage {
+  claim every stage: List<u8> {
+    if succeeds and io.holds(@stage.name, stage) { layout.is_stage_in(result, stage) }
+  }
+
   // One byte past the largest stage is enough to show that a longer file is bad.
   var bytes = [u8(0); layout.max_stage_size + 1]
   size = @stage.read_at(0, edit bytes)
@@ -167,4 +199,11 @@ fn Store.replace_stage(self, bytes: [u8]) {
   @stage.resize(0)
   @stage.write_at(0, bytes)
   @stage.sync()
+}
+
+// The claims' terms.
+
+// Each entry's own slot, if the file `pages` holds these bytes.
+spec fn slots_of(entries: [Entry], pages: [u8]) -> [Slot] {
+  entries.map(entry => layout.slot_in(pages, entry.page))
 }
