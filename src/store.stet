@@ -49,14 +49,43 @@ pub fn Store.get(self, page: Page) -> Slot {
 
 // Stores all of the entries durably, or fails with a `rules.Refusal` and changes nothing.
 pub fn Store.write(edit self, entries: [Entry]) {
-  // It only succeeds once `pages` has been synced, and a refusal touches neither file.
+  // P2: unless the disk fails, it refuses exactly what the spec does, and plans from its own slots.
+  claim every pages: List<u8> {
+    if io.holds(@pages.name, pages) and not has_io_failed() and not old @needs_recovery {
+      if rules.first_refusal(entries, slots_of(entries, pages)) is some(refusal) {
+        fails rules.Refusal(given) and given == refusal
+      } else {
+        succeeds and is_planned_from(entries, pages)
+      }
+    }
+  }
+
+  // R6: once it has read the slots, it takes these steps in turn, and no others.
+  claim never uses files except [io.File.read_at, io.File.resize, io.File.write_at, io.File.sync]
+  claim before io.File.read_at(_, _, _) { is_untouched() }
+  claim before io.File.resize(file, size) {
+    is_untouched() and Store.plan returned _ and identical(file, old @stage) and size == 0
+  }
+
+  claim before io.File.write_at(file, at, bytes) {
+    not has_io_failed()
+      and last Store.plan returned batch
+      and is_next_write(old self, batch, file, at, bytes)
+  }
+
+  claim before io.File.sync(file) { is_next_sync(old self, entries.size, file) }
+
+  // It only succeeds once it has taken every step, and a refusal takes none.
+  claim if succeeds { io.File.sync.calls.size == 2 and not has_io_failed() }
   claim if succeeds {
     last io.File.sync(file) returned _ and identical(file, @pages)
   }
 
-  claim if fails rules.Refusal(_) {
-    io.File.write_at never called and io.File.resize never called
-  }
+  claim if fails rules.Refusal(_) { is_untouched() }
+
+  // The harm: a write that stopped partway is never followed by one that truncates its stage.
+  claim @needs_recovery == (old @needs_recovery or (fails and not is_untouched()))
+  claim if old @needs_recovery { fails NeedsRecovery and is_untouched() }
 
   @write_at_most(entries, system.no_limit)
   @needs_recovery = false
@@ -95,6 +124,12 @@ fn Store.write_at_most(edit self, entries: [Entry], max_bytes: Size) {
     }
   }
 
+  // What the claims of `write` need to know.
+  claim if succeeds { not has_io_failed() }
+  claim every pages: List<u8> {
+    if succeeds and io.holds(@pages.name, pages) { is_planned_from(entries, pages) }
+  }
+
   if @needs_recovery { fail NeedsRecovery {} }
   batch = @plan(entries)
   staged = layout.encode_stage(batch)
@@ -103,7 +138,11 @@ fn Store.write_at_most(edit self, entries: [Entry], max_bytes: Size) {
   @replace_stage(staged.first_items(max_bytes))
 
   var bytes_left = max_bytes - staged.size
-  for record in batch {
+  for at, record in batch {
+    invariant not has_io_failed()
+    invariant io.File.write_at.calls.size == 1 + at
+      and bytes_left == max_bytes - staged.size - 43 * at
+
     if bytes_left <= 0 { break }
     @write_slot(record, max_bytes: bytes_left)
     bytes_left -= layout.record_size
@@ -149,6 +188,7 @@ fn Store.recover(self) -> Recovery {
 fn Store.plan(self, entries: [Entry]) -> Batch {
   // P2, of the slots that the file holds.
   claim never uses files except [files.read]
+  claim if succeeds { io.File.read_at never failed }
   claim every pages: List<u8> {
     if io.holds(@pages.name, pages) and io.File.read_at never failed {
       if rules.first_refusal(entries, slots_of(entries, pages)) is some(refusal) {
@@ -206,4 +246,52 @@ fn Store.replace_stage(self, bytes: [u8]) {
 // Each entry's own slot, if the file `pages` holds these bytes.
 spec fn slots_of(entries: [Entry], pages: [u8]) -> [Slot] {
   entries.map(entry => layout.slot_in(pages, entry.page))
+}
+
+// Whether the batch that was planned is right for these entries and this file.
+spec fn is_planned_from(entries: [Entry], pages: [u8]) -> Bool {
+  every Store.plan returned batch { rules.is_plan_for(batch, entries, slots_of(entries, pages)) }
+}
+
+spec fn is_untouched() -> Bool {
+  io.File.resize never called and io.File.write_at never called and io.File.sync never called
+}
+
+spec fn has_io_failed() -> Bool {
+  io.File.read_at failed _
+    or io.File.resize failed _
+    or io.File.write_at failed _
+    or io.File.sync failed _
+}
+
+// R6. The first write puts the whole batch in the emptied stage. Once that's synced, each of the
+// others puts the batch's next record in its slot, so the stage is left alone from then on.
+spec fn is_next_write(store: Store, batch: [Record], file: io.File, at: Int, bytes: [u8]) -> Bool {
+  next = io.File.write_at.calls.size - 1
+  if next < 0 {
+    io.File.resize returned _
+      and identical(file, store.stage)
+      and at == 0
+      and bytes == layout.stage_bytes(batch)
+  } else {
+    io.File.sync returned _
+      and next < batch.size
+      and is_slot_write(store, batch[next], file, at, bytes)
+  }
+}
+
+// R6. `stage` is synced straight after it's written, and `pages` after the last slot.
+spec fn is_next_sync(store: Store, batch_size: Int, file: io.File) -> Bool {
+  if io.File.sync never called {
+    identical(file, store.stage) and io.File.write_at.calls.size == 1
+  } else {
+    identical(file, store.pages) and io.File.write_at.calls.size == 1 + batch_size
+  }
+}
+
+// R3. Whether a write puts just this record in its own slot.
+spec fn is_slot_write(store: Store, record: Record, file: io.File, at: Int, bytes: [u8]) -> Bool {
+  identical(file, store.pages)
+    and at == 43 * record.entry.page
+    and bytes == layout.record_bytes(record)
 }
