@@ -25,6 +25,15 @@ pub data Recovery { stage: Stage, restored: Size }
 
 // Creates the folder and its files if they're missing, and recovers.
 pub fn open(folder: Path) -> (Store, Recovery) {
+  // No store is handed out until it has been recovered, and nothing else here writes to its files.
+  claim never uses files except [io.make_folders, io.open_to_write, Store.recover]
+  claim Store.recover.calls.size <= 1
+  claim if succeeds {
+    last Store.recover(store) returned recovery
+      and identical(result.0, store)
+      and result.1 == recovery
+  }
+
   io.make_folders(folder)
   store = Store {
     pages: io.open_to_write("{folder}/pages"),
@@ -168,12 +177,62 @@ fn Store.recover(self) -> Recovery {
     last io.File.sync(file) returned _ and identical(file, @pages)
   }
 
+  // It never alters `stage`, and changes `pages` only by copying the next record that's due.
+  claim never uses files except [io.File.read_at, io.File.write_at, io.File.sync]
+  claim before io.File.write_at(file, _, _) { identical(file, @pages) }
+  claim before io.File.write_at(file, at, bytes) {
+    every pages: List<u8> {
+      if io.holds(@pages.name, pages) {
+        last Store.read_stage returned stage
+          and is_next_copy(self, due_records(stage, pages), file, at, bytes)
+      }
+    }
+  }
+
+  // It only succeeds once it has copied all that are due, and it reports them and the stage truly.
+  claim if succeeds {
+    last Store.read_stage returned stage
+      and result.stage == stage
+      and result.restored == io.File.write_at.calls.size
+      and not has_io_failed()
+  }
+
+  claim every pages: List<u8> {
+    if succeeds and io.holds(@pages.name, pages) {
+      result.restored == due_records(result.stage, pages).size
+    }
+  }
+
+  claim fails == has_io_failed()
+
+  // It never reads what it has written, so `pages` above is the file as recovery found it.
+  claim before io.File.read_at(_, from, _) {
+    every io.File.write_at(_, at, bytes) returned _ { at + bytes.size <= from }
+  }
+
   stage = @read_stage()
   var restored = 0
   if stage is :ok(batch) {
     @stage.sync()
-    for record in batch {
+    for at, record in batch {
+      invariant restored == io.File.write_at.calls.size and not has_io_failed()
+      invariant every pages: List<u8> {
+        if io.holds(@pages.name, pages) {
+          restored == batch[..at].filter(staged => is_due(staged, pages)).size
+        }
+      }
+
+      invariant every io.File.write_at(_, from, bytes) returned _ {
+        at > 0 and from + bytes.size <= 43 * batch[at - 1].entry.page + 43
+      }
+
       if rules.may_restore(@read_slot(record.page()), record.version) {
+        prove every pages: List<u8> {
+          if io.holds(@pages.name, pages) { due_records(stage, pages).get(restored) == record }
+        } by {
+          due_record_is_next(batch, at, pages)
+        }
+
         @write_slot(record)
         restored += 1
       }
@@ -289,9 +348,36 @@ spec fn is_next_sync(store: Store, batch_size: Int, file: io.File) -> Bool {
   }
 }
 
+// R7. The staged records that recovery has to copy, if it finds these bytes in `pages`.
+spec fn due_records(stage: Stage, pages: [u8]) -> [Record] {
+  if stage is :ok(batch) { batch.filter(record => is_due(record, pages)) } else { [] }
+}
+
+spec fn is_due(record: Record, pages: [u8]) -> Bool {
+  rules.may_restore(layout.slot_in(pages, record.entry.page), record.version)
+}
+
+spec fn is_next_copy(store: Store, due: [Record], file: io.File, at: Int, bytes: [u8]) -> Bool {
+  next = io.File.write_at.calls.size
+  next < due.size and is_slot_write(store, due[next], file, at, bytes)
+}
+
 // R3. Whether a write puts just this record in its own slot.
 spec fn is_slot_write(store: Store, record: Record, file: io.File, at: Int, bytes: [u8]) -> Bool {
   identical(file, store.pages)
     and at == 43 * record.entry.page
     and bytes == layout.record_bytes(record)
+}
+
+// Steps of the proofs.
+
+proof fn due_record_is_next(batch: [Record], at: Int, pages: [u8]) {
+  require 0 <= at < batch.size, is_due(batch[at], pages)
+
+  claim batch
+      .filter(record => is_due(record, pages))
+      .get(batch[..at].filter(record => is_due(record, pages)).size)
+    == batch[at]
+
+  prove batch == batch[..at] + [batch[at]] + batch[at + 1..]
 }
