@@ -113,3 +113,25 @@ test "the first write to a new folder outlasts a power cut" {
   Disk.restart(each(0..8))
   expect open_store().get(1) == :valid(light_record(1))
 }
+
+type Drill = cut_in_stage | cut_in_slot | flip | rewind
+
+fn files() -> (List<u8>, List<u8>) { (io.read("d/pages"), io.read("d/stage")) }
+
+test "what a drill writes outlasts a power cut" {
+  var cues = store_with_old_scene()
+  cues.hold()
+  cues.write([light(bystander)])
+  found = files()
+  match each(Drill.all) {
+    :cut_in_stage => cues.cut([light(1)], 30)
+    :cut_in_slot => cues.cut([light(1)], 56 + 30)
+    :flip => cues.flip(1)
+    :rewind => cues.rewind()
+  }
+
+  written = files()
+  expect written != found
+  Disk.restart(each(0..8))
+  expect files() == written
+}

@@ -103,11 +103,24 @@ pub fn Store.write(edit self, entries: [Entry]) {
 // A fault drill: acts as `write`, but stops after this many bytes, counted across both files.
 // Unless the batch is refused, the folder then has to be opened again.
 pub fn Store.cut(edit self, entries: [Entry], max_bytes: Size) {
+  claim if succeeds {
+    are_writes_synced() and are_truncations_synced() and @needs_recovery
+  }
+
+  claim if fails rules.Refusal(_) { is_untouched() and @needs_recovery == old @needs_recovery }
+
   @write_at_most(entries, max_bytes)
 }
 
 // A fault drill: inverts the first byte of the page's slot.
 pub fn Store.flip(self, page: Page) {
+  claim never uses files except [io.File.read_at, io.File.write_at, io.File.sync]
+  claim before io.File.write_at(file, at, bytes) {
+    identical(file, @pages) and at == 43 * page and bytes.size == 1
+  }
+
+  claim if succeeds { are_writes_synced() }
+
   var first = [u8(0)]  // It stays zero if the file ends before it.
   _ = @pages.read_at(layout.slot_offset(page), edit first)
   @pages.write_at(layout.slot_offset(page), [~first[0]])
@@ -115,10 +128,21 @@ pub fn Store.flip(self, page: Page) {
 }
 
 // A fault drill: remembers the staging file's bytes, whatever they are.
-pub fn Store.hold(edit self) { @held = @stage.read_all() }
+pub fn Store.hold(edit self) {
+  claim never uses files except [files.read]
+
+  @held = @stage.read_all()
+}
 
 // A fault drill: puts back the bytes that `hold` remembered, if any.
-pub fn Store.rewind(self) { @replace_stage(@held) }
+pub fn Store.rewind(self) {
+  claim never uses files except [io.File.resize, io.File.write_at, io.File.sync]
+  claim before io.File.resize(file, _) { identical(file, @stage) }
+  claim before io.File.write_at(file, _, _) { identical(file, @stage) }
+  claim if succeeds { are_writes_synced() and are_truncations_synced() }
+
+  @replace_stage(@held)
+}
 
 // R6. `write` and `cut` share this, so that the drill tears the same code that a power cut would.
 fn Store.write_at_most(edit self, entries: [Entry], max_bytes: Size) {
@@ -321,6 +345,18 @@ spec fn has_io_failed() -> Bool {
     or io.File.resize failed _
     or io.File.write_at failed _
     or io.File.sync failed _
+}
+
+spec fn are_writes_synced() -> Bool {
+  after io.File.write_at(file, _, _) returned _ { is_synced(file) }
+}
+
+spec fn are_truncations_synced() -> Bool {
+  after io.File.resize(file, _) returned _ { is_synced(file) }
+}
+
+spec fn is_synced(file: io.File) -> Bool {
+  any io.File.sync(synced) returned _ { identical(synced, file) }
 }
 
 // R6. The first write puts the whole batch in the emptied stage. Once that's synced, each of the
