@@ -6,6 +6,16 @@ import ./layout { Stage }
 import ./rules
 import ./store { Store }
 
+// The files are only reached through the library, so its claims cover every change to them.
+claim never uses files except [
+  files.read,
+  store.open,
+  Store.write,
+  Store.cut,
+  Store.flip,
+  Store.rewind,
+]
+
 fn main() -> u8 {
   [folder] = Env.args() else {
     io.print_error("usage")
@@ -44,6 +54,18 @@ type Reply = ok | written(count: Size) | found(Slot) | cut | refused(word: Text)
 
 // Returns none for a blank line.
 fn answer(edit cues: Store, line: [u8]) -> Reply? {
+  // A line that's blank or refused changes nothing.
+  claim if succeeds and result is none | some(:refused(_)) {
+    io.File.write_at never called and io.File.resize never called
+  }
+
+  // Any other gets the reply to the command that it holds.
+  claim if succeeds and result is some(reply) and reply is not :refused(_) {
+    last commands.parse(parsed) returned some(command)
+      and parsed == line
+      and is_reply_to(command, reply)
+  }
+
   perform(edit cues, try commands.parse(line)) catch failure {
     match failure {
       commands.Mistake(mistake) => :refused(mistake.name)
@@ -55,6 +77,11 @@ fn answer(edit cues: Store, line: [u8]) -> Reply? {
 }
 
 fn perform(edit cues: Store, command: Command) -> Reply {
+  claim if succeeds { is_reply_to(command, result) }
+
+  // No command changes the files twice, so a version rises by one and a read changes nothing.
+  claim changing_calls() <= if command is :get(_) | :hold { 0 } else { 1 }
+
   match command {
     :write(entries) => {
       cues.write(entries)
@@ -96,4 +123,22 @@ table stage_word(stage: Stage) -> Str {
   :empty => "none"
   :ok(_) => "ok"
   :bad   => "bad"
+}
+
+// The claims' terms.
+
+// A write is only acknowledged once the library has stored those entries, and `get` shows what the
+// library found on that page.
+spec fn is_reply_to(command: Command, reply: Reply) -> Bool {
+  match command {
+    :write(entries) =>
+      reply == :written(entries.size) and last Store.write(_, given) returned _ and given == entries
+    :get(page) => last Store.get(_, given) returned slot and given == page and reply == :found(slot)
+    :cut(_, _) => reply is :cut
+    :flip(_) | :hold | :rewind => reply is :ok
+  }
+}
+
+spec fn changing_calls() -> Int {
+  Store.write.calls.size + Store.cut.calls.size + Store.flip.calls.size + Store.rewind.calls.size
 }
