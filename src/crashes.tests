@@ -95,6 +95,49 @@ test "a write is killed at any point, and then the power fails at any point in r
   }
 }
 
+// Returns the disk as a kill in `open` would leave it, or none if that makes too few changes.
+fn disk_after_killed_open(changes: Int) -> FakeDisk? {
+  Disk.snapshot_at = changes
+  _ = store.open("d")
+  if Disk.has_snapshot() { Disk.at_snapshot() } else { none }
+}
+
+// After this many changes, a write has written all of its stage.
+const changes_to_stage = 2
+
+test "a write is killed at any point, and then so is recovery, and the next one finishes it" {
+  changes = each(0..changes_in_write)
+  with Fs, Disk, FileInfo, FileControl = disk_after_killed_write(changes) {
+    disk = disk_after_killed_open(each(0..changes_in_recovery)) else return
+    with Fs, Disk, FileInfo, FileControl = take disk {
+      expect has_batch_after_recovery() == (changes >= changes_to_stage)
+      Disk.restart(0)
+      expect has_batch_after_recovery() == (changes >= changes_to_stage)
+    }
+  }
+}
+
+// With four of the 13 slots written, `open` makes this many calls, if opening and reading count.
+const calls_in_recovery = 36
+
+test "any one call fails in recovery, which says so, and the next one finishes the batch" {
+  with Fs, Disk, FileInfo, FileControl = disk_after_killed_write(changes_to_stage + 5) {
+    calls = each(0..calls_in_recovery + 20)
+    Fs.failing_calls = [calls]
+    has_failed = {
+      _ = store.open("d")
+      false
+    } catch io.Error(_) {
+      true
+    }
+
+    expect has_failed == (calls < calls_in_recovery)
+
+    Fs.failing_calls = []
+    expect has_batch_after_recovery()
+  }
+}
+
 test "the scene that recovery shows outlasts a power cut in the next write" {
   with Fs, Disk, FileInfo, FileControl = disk_after_killed_write(each(0..changes_in_write)) {
     has_batch = has_batch_after_recovery()
@@ -112,6 +155,16 @@ test "the first write to a new folder outlasts a power cut" {
   cues.write([light(1)])
   Disk.restart(each(0..8))
   expect open_store().get(1) == :valid(light_record(1))
+}
+
+test "the first write outlasts a power cut, even if a run was killed as it made the folder" {
+  disk = disk_after_killed_open(each(0..changes_in_recovery)) else return
+  with Fs, Disk, FileInfo, FileControl = take disk {
+    var cues = open_store()
+    cues.write([light(1)])
+    Disk.restart(each(0..8))
+    expect open_store().get(1) == :valid(light_record(1))
+  }
 }
 
 type Drill = cut_in_stage | cut_in_slot | flip | rewind
