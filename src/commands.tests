@@ -6,6 +6,14 @@ expect parse("  get   9999 ") == :get(9999)
 expect parse("write 01:L:001:5:0 2:M:3:4500:8000")
   == :write([light(1, 5), Entry { page: 2, kind: :motor, target: 3, value: 4500, fade: 8000 }])
 
+test "each number up to the largest fade reads as itself, in each field" {
+  for number in 0..=999_999 {
+    text = "{number}:M:{number}:{number}:{number}"
+    entry = Entry { page: number, kind: :motor, target: number, value: number, fade: number }
+    expect parse_entry(text) == entry and "{entry}" == text
+  }
+}
+
 test "a blank line is no command" { expect parse(each("", " ", "   ")) is none }
 
 test "an unknown command" {

@@ -4,6 +4,8 @@ import server/scenarios {
   CommandResult, becomes_true, main_host, read_file, run_command, set_disk_fault, start_command,
   write_file,
 }
+import ./cue { Record }
+import ./layout
 
 fn with_driver(scene: fn()) { scenarios.run(main, autostart: false, scene) }
 
@@ -132,6 +134,22 @@ test "a page's last version can be written, and then it's full" with scenarios {
       ("write 0:L:1:2:0", "error full"),
       ("get 0", "v999999999 0:L:1:1:0"),
     ])
+  })
+}
+
+test "any cue at any version is restored, shown and written again" (record: Record) with scenarios {
+  page = record.entry.page
+  letter = if record.entry.kind is :light { "L" } else { "M" }
+  word = "{page}:{letter}:{record.entry.target}:{record.entry.value}:{record.entry.fade}"
+  is_full = record.version == 999_999_999
+  with_driver(() => {
+    write_file("d/stage", layout.encode_stage([record]))
+    expect_session("stage ok restored 1", [
+      ("get {page}", "v{record.version} {word}"),
+      ("write {word}", if is_full { "error full" } else { "ok 1" }),
+      ("get {page}", "v{min(record.version + 1, 999_999_999)} {word}"),
+    ])
+    expect_session("stage ok restored 0", [])
   })
 }
 
