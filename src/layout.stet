@@ -206,12 +206,6 @@ spec fn has_fields_of(bytes: [u8], record: Record) -> Bool {
 proof fn fields_read_back(record: Record) {
   claim has_fields_of(record_bytes(record), record)
 
-  spec bytes = record_bytes(record)
-  prove bytes[0..4] == zero_padded(record.entry.page, 4)
-  prove bytes[5..14] == zero_padded(record.version, 9)
-  prove bytes[17..20] == zero_padded(record.entry.target, 3)
-  prove bytes[21..26] == zero_padded(record.entry.value, 5)
-  prove bytes[27..33] == zero_padded(record.entry.fade, 6)
   number_reads_back(record.entry.page, 4)
   number_reads_back(record.version, 9)
   number_reads_back(record.entry.target, 3)
@@ -228,9 +222,5 @@ proof fn lines_are_in_place(records: [Record]) {
   claim lines_of(records).size == 43 * records.size
   claim has_lines_of(lines_of(records), records)
 
-  if records.size > 0 {
-    earlier = records[..records.size - 1]
-    lines_are_in_place(earlier)
-    prove lines_of(records) == lines_of(earlier) + record_bytes(records[records.size - 1])
-  }
+  if records.size > 0 { lines_are_in_place(records[..records.size - 1]) }
 }
