@@ -187,7 +187,7 @@ fn Store.write_at_most(edit self, entries: [Entry], max_bytes: Size) {
 // R7. The run that left the files may have been killed before either of its syncs.
 fn Store.recover(self) -> Recovery {
   // It copies only from a stage that it has synced, and only what the restore decision allows.
-  claim before Store.write_slot(_, _, _) {
+  claim before io.File.write_at(_, _, _) {
     last io.File.sync(file) returned _ and identical(file, @stage)
   }
 
@@ -197,6 +197,9 @@ fn Store.recover(self) -> Recovery {
       and rules.may_restore(slot, record.version)
   }
 
+  // Whether or not it copies anything, it syncs an ok stage, and ends by syncing `pages`.
+  claim if succeeds and result.stage is :ok(_) { is_synced(@stage) }
+  claim if succeeds { are_writes_synced() }
   claim if succeeds {
     last io.File.sync(file) returned _ and identical(file, @pages)
   }
