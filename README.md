@@ -32,23 +32,43 @@ A refused batch fails with a `rules.Refusal`, and a disk failure with an `io.Err
 has stopped partway, `get` and `write` fail with `NeedsRecovery` until you open the folder again.
 
 ## What's proved
+- **The formats (R1 to R4).** Records and stages are written as exactly the spec's bytes. A slot is
+  empty exactly when it's all zeros, and valid exactly when it holds a record for its own page. A
+  stage is `ok` exactly when it holds a whole batch, and one that's cut short never is, whatever its
+  checksum.
 - **P1.** The restore decision allows a copy exactly when the slot is empty, damaged or of a lower
-  version, and recovery copies no record that it doesn't allow.
-- **P2.** The planner refuses exactly when one of `range`, `duplicate`, `damaged` and `full`
-  applies, and names the first. Otherwise it gives one record per entry, in ascending page order,
-  each one version above its slot. Reading the right slots for it is only tested.
-- Neither a write nor recovery writes a slot until `stage` has been synced, and neither succeeds
-  until it has synced `pages`. A refused write doesn't write to or truncate either file.
-- A slot reads as empty exactly when it's all zeros. No bytes can cause a panic in the code that
-  parses commands, slots and stages.
+  version, so it never takes a page's version back.
+- **P2 and R5.** A write is refused exactly when one of `range`, `duplicate`, `damaged` and `full`
+  applies to its entries and their own slots in the file, and it names the first. A refusal changes
+  neither file. Otherwise each entry gets one record, a version above its slot's, and the write
+  succeeds unless the disk fails.
+- **A write (R6)** empties `stage`, writes the whole batch there and syncs it, writes each record to
+  its own slot in ascending order, and syncs `pages`. It changes the files in no other way, and only
+  succeeds if all of that did. If it stops partway, that store refuses every `get` and `write`.
+- **Recovery (R7)** syncs an `ok` stage, then copies exactly the records that P1 allows, each once
+  and to its own slot, and counts them. It writes nothing else, never alters `stage`, and only
+  succeeds once it has synced `pages`. Only the disk can make it fail, and `open` always runs it.
+- **`get` (R8)** gives what the page's own slot holds, whatever the others do, and changes nothing.
+- **The drills** `cut`, `flip` and `rewind` sync what they write. `flip` writes only its slot's first
+  byte, `rewind` only to `stage`, and `hold` nothing.
+- **The driver** changes the files only through the library, and not for a blank or refused line.
+  It only acknowledges a write once the library has stored the entries that were parsed.
+- No bytes can cause a panic in the code that parses commands, slots and stages.
 
-## What's checked on every call
-A slot or a stage is accepted only if encoding it again gives the very same bytes.
+## Where the proofs stop
+- They're about the file calls that one operation makes. That a write reads back, and that a sync
+  makes it outlast a power cut, is up to the disk. So P3 and P4 are only tested.
+- What they say of a file's contents assumes that nothing else changes it during the operation.
+- The checksum is proved to be the standard library's CRC-32. That this is R2's is only tested.
+- The driver's proofs begin with a parsed command, and end before its reply is turned into text.
 
 ## What's only tested
-- **P3 and P4.** A 13-page batch is torn at every byte, and meets a kill or a power cut at each file
-  operation, including those of recovery, on a simulated disk. The built driver is also killed at
-  random. A failed sync that's followed by a power cut isn't covered (see NOTES.md).
-- The file formats, the checksum, the commands, the drills and the exit codes, by examples and
-  against a plain model of the spec.
+- **P3 and P4.** On a simulated disk, a 13-page batch is torn at every byte, and meets a kill or a
+  power cut at each file operation, including those of recovery. Each call of one recovery is also
+  made to fail in turn. The built driver is killed at random. A failed sync that's followed by a
+  power cut isn't covered (see NOTES.md).
+- That `open` makes the right folder and files, and that their names outlast a power cut.
+- Parsing commands, failures 1 to 3, the text of each answer and the exit codes, by examples and
+  against a plain model of the spec. So are where `cut` stops, and the bytes that the drills write.
+- Links out of the folder, input that can't be read and output that's lost, on the built driver.
 - Size: all 10,000 pages, full batches, and lines of several megabytes.
