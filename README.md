@@ -38,10 +38,10 @@ has stopped partway, `get` and `write` fail with `NeedsRecovery` until you open 
   checksum.
 - **P1.** The restore decision allows a copy exactly when the slot is empty, damaged or of a lower
   version, so it never takes a page's version back.
-- **P2 and R5.** A write is refused exactly when one of `range`, `duplicate`, `damaged` and `full`
-  applies to its entries and their own slots in the file, and it names the first. A refusal changes
-  neither file. Otherwise each entry gets one record, a version above its slot's, and the write
-  succeeds unless the disk fails.
+- **P2 and R5.** Unless the disk has failed, a write is refused exactly when one of `range`,
+  `duplicate`, `damaged` and `full` applies to its entries and their own slots in the file, and it
+  names the first. A refusal changes neither file. Otherwise the write succeeds, and each entry gets
+  one record, a version above its slot's.
 - **A write (R6)** empties `stage`, writes the whole batch there and syncs it, writes each record to
   its own slot in ascending order, and syncs `pages`. It changes the files in no other way, and only
   succeeds if all of that did. If it stops partway, that store refuses every `get` and `write`.
@@ -49,8 +49,8 @@ has stopped partway, `get` and `write` fail with `NeedsRecovery` until you open 
   and to its own slot, and counts them. It writes nothing else, never alters `stage`, and only
   succeeds once it has synced `pages`. Only the disk can make it fail, and `open` always runs it.
 - **`get` (R8)** gives what the page's own slot holds, whatever the others do, and changes nothing.
-- **The drills** `cut`, `flip` and `rewind` sync what they write. `flip` writes only its slot's first
-  byte, `rewind` only to `stage`, and `hold` nothing.
+- **The drills** `cut`, `flip` and `rewind` sync what they write. `flip` writes only its slot's
+  first byte, `rewind` only to `stage`, and `hold` nothing.
 - **The driver** changes the files only through the library, and not for a blank or refused line.
   It only acknowledges a write once the library has stored the entries that were parsed.
 - No bytes can cause a panic in the code that parses commands, slots and stages.
