@@ -52,3 +52,12 @@ expect 141 "$(cat piped-code)"
 run piped < get > out
 expect "stage none restored 0
 empty" "$(cat out)"
+
+# If `stage` is another name for `pages`, that's a storage error, and the cues are left alone.
+run joined < write > out
+cp joined/pages saved
+ln -sf pages joined/stage
+run joined < write > out
+expect 1 "$code"
+expect storage "$(cat errors)"
+cmp saved joined/pages
