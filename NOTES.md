@@ -31,7 +31,7 @@
 - `cut`, `flip` and `rewind` sync what they write.
 - Each answer is written out before the next command begins.
 - The argument is always the folder, even if it's `--help`. Missing folders above it are created.
-- `storage` also covers a write that fails, standard input that can't be read, and a `pages` or
-  `stage` that links out of the folder.
+- `storage` also covers a write that fails, standard input that can't be read, a `pages` or `stage`
+  that links out of the folder, and links that make the two one file.
 - If standard output can't be written, the driver carries on, and exits 101 in place of 0. A closed
   pipe ends it at once.

@@ -26,7 +26,7 @@ pub data Recovery { stage: Stage, restored: Size }
 // Creates the folder and its files if they're missing, and recovers.
 pub fn open(folder: Path) -> (Store, Recovery) {
   // No store is handed out until it has been recovered, and nothing else here writes to its files.
-  claim never uses files except [io.make_folders, io.open_to_write, Store.recover]
+  claim never uses files except [files.read, io.make_folders, io.open_to_write, Store.recover]
   claim Store.recover.calls.size <= 1
   claim if succeeds {
     last Store.recover(store) returned recovery
@@ -39,6 +39,9 @@ pub fn open(folder: Path) -> (Store, Recovery) {
     pages: io.open_to_write("{folder}/pages"),
     stage: io.open_to_write("{folder}/stage"),
   }
+
+  // If a link has made them one file, emptying the stage would wipe every cue.
+  if store.pages.stat().is_same_file(store.stage.stat()) { fail store.stage.error(:link) }
 
   recovery = store.recover()
   (store, recovery)
