@@ -64,3 +64,10 @@ test "a folder with links is refused, or keeps every write through a power cut" 
   (reopened, _) = store.open("d")
   for page in 1..=2 { expect reopened.get(page) == :valid(light_record(page)) }
 }
+
+test "a link whose file is missing is refused, and the file isn't made" {
+  io.make_folders("d/sub")
+  file_details.make_symlink("sub/other", "d/pages")
+  expect store.open("d") fails io.Error { reason: :missing, .. }
+  expect not io.exists("d/sub/other")
+}
