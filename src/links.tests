@@ -51,6 +51,10 @@ test "a folder with links is refused, or keeps every write through a power cut" 
   io.make_folders("d/sub")
   make(:pages, each(Name.all), each(Link.all))
   make(:stage, each(Name.all), each(Link.all))
+  for name in Name.all {
+    if each(false, true) { io.remove(name.path()) }
+  }
+
   has_two_files = are_two_files() catch io.Error { reason: :invalid, .. } { false }  // a loop
 
   var cues = store.open("d").0 catch io.Error(_) {
