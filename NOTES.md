@@ -31,7 +31,8 @@
 - `cut`, `flip` and `rewind` sync what they write.
 - Each answer is written out before the next command begins.
 - The argument is always the folder, even if it's `--help`. Missing folders above it are created.
-- `storage` also covers a write that fails, standard input that can't be read, a `pages` or `stage`
-  that links out of the folder, and links that make the two one file.
+- `storage` also covers a write that fails, and standard input that can't be read.
+- `pages` and `stage` may be links to two separate files in the folder. It's `storage` if a link
+  leads out of the folder or to a missing file, or makes the two one file.
 - If standard output can't be written, the driver carries on, and exits 101 in place of 0. A closed
   pipe ends it at once.

@@ -118,7 +118,7 @@ test "a write is killed at any point, and then so is recovery, and the next one 
 }
 
 // With four of the 13 slots written, `open` makes this many calls, if opening and reading count.
-const calls_in_recovery = 36
+const calls_in_recovery = 40
 
 test "any one call fails in recovery, which says so, and the next one finishes the batch" {
   with Fs, Disk, FileInfo, FileControl = disk_after_killed_write(changes_to_stage + 5) {

@@ -35,16 +35,21 @@ pub fn open(folder: Path) -> (Store, Recovery) {
   }
 
   io.make_folders(folder)
-  store = Store {
-    pages: io.open_to_write("{folder}/pages"),
-    stage: io.open_to_write("{folder}/stage"),
-  }
+  store = Store { pages: open_file("{folder}/pages"), stage: open_file("{folder}/stage") }
 
   // If a link has made them one file, emptying the stage would wipe every cue.
   if store.pages.stat().is_same_file(store.stage.stat()) { fail store.stage.error(:link) }
 
   recovery = store.recover()
   (store, recovery)
+}
+
+// Creates the file if it's missing, but not through a link: its name wouldn't be synced, so a power
+// cut could take it away with all of its cues.
+fn open_file(path: Path) -> io.File {
+  is_broken_link = io.exists(path) and io.stat(path) is none
+  if is_broken_link { fail io.error(path, :missing) }
+  io.open_to_write(path)
 }
 
 pub fn Store.get(self, page: Page) -> Slot {
