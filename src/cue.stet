@@ -44,6 +44,12 @@ pub type Slot = empty | damaged | valid(Record)
 pub type Batch = List<Record> where is_batch(it)
 
 pub fn is_batch(records: [Record]) -> Bool {
+  // The claims about a stage share `Batch` with the code, so this ties it to SPEC.md's numbers.
+  claim if result { 1 <= records.size <= 64 }
+  claim if result {
+    every at in 1..records.size { records[at - 1].entry.page < records[at].entry.page }
+  }
+
   1 <= records.size <= max_batch_size
     and every at in 1..records.size { records[at - 1].page() < records[at].page() }
 }

@@ -116,6 +116,7 @@ pub fn Store.cut(edit self, entries: [Entry], max_bytes: Size) {
   }
 
   claim if fails rules.Refusal(_) { is_untouched() and @needs_recovery == old @needs_recovery }
+  claim if old @needs_recovery { @needs_recovery and is_untouched() }
 
   @write_at_most(entries, max_bytes)
 }
@@ -138,6 +139,7 @@ pub fn Store.flip(self, page: Page) {
 // A fault drill: remembers the staging file's bytes, whatever they are.
 pub fn Store.hold(edit self) {
   claim never uses files except [files.read]
+  claim @needs_recovery == old @needs_recovery
 
   @held = @stage.read_all()
 }
