@@ -5,11 +5,18 @@
   damaged slot. So after `hold`, a second write, `rewind` and `flip`, reopening shows the older
   cue, and its next version number is used twice. It takes a stale stage and damage together. The
   program follows R7.
-- **Should a batch outlast a failed sync that's followed by a power cut?** Bytes whose sync failed
-  can still read back, though no later sync saves them. The next run takes them for saved, and a
-  power cut after that can lose or damage those pages. Mending it takes a rollback or a rewrite, but
-  the spec says to leave the files as a kill would, and R7 copies nothing over an equal version. The
-  program follows the spec, so after `storage` from a failing disk, don't rely on rules 1 and 2.
+- **Should recovery make up for a failed sync?** Bytes whose sync failed can still read back, though
+  no later sync saves them. The next run takes them for saved, and they go at a power cut or
+  whenever the system drops them from memory. That can leave half a scene, and lose even a later
+  run's `ok` write to the same part of the file. Rewriting the staged slots that look right would
+  mend some of this, and the rest takes a rollback or new files. But the spec says to leave the
+  files as a kill would, and R7 copies nothing over an equal version. The program follows the spec,
+  so after `storage` from a failing disk, don't rely on rules 1 and 2.
+- **Should a last line without its LF be run?** It is now. So if a sender dies partway through
+  `write 1:L:1:9:0 2:M:1:4500:8000`, just the first cue may be stored, or a fade of 80, with an
+  `ok`. A command file that's still growing can be cut in the same way, as only its size at the
+  start is read. Ignoring such a line would stop both, but would drop the last command of a file
+  that just lacks its LF.
 
 ## Rules that must always hold
 1. A scene is never half changed. After a kill or a power cut, even during recovery, a batch is
@@ -23,6 +30,7 @@
 ## Other rules
 - Only a space separates words. A tab or a CR is part of a word, so a line of tabs isn't blank.
 - A last line without its LF is still a command.
+- If standard input is a file, what's added to it once the driver has begun reading is ignored.
 - A number may have any count of digits, including leading zeros. A huge one is `range`, not
   `malformed`. A sign makes it `malformed`.
 - A stage with no records, more than 64, or a page twice is `bad`.
@@ -33,6 +41,7 @@
 - The argument is always the folder, even if it's `--help`. Missing folders above it are created.
 - `storage` also covers a write that fails, and standard input that can't be read.
 - `pages` and `stage` may be links to two separate files in the folder. It's `storage` if a link
-  leads out of the folder or to a missing file, or makes the two one file.
+  leads out of the folder or to a missing file, or makes the two one file. For a link out of the
+  folder, a line that says why comes first.
 - If standard output can't be written, the driver carries on, and exits 101 in place of 0. A closed
   pipe ends it at once.

@@ -59,16 +59,19 @@ has stopped partway, `get` and `write` fail with `NeedsRecovery` until you open 
 - They're about the file calls that one operation makes. That a write reads back, and that a sync
   makes it outlast a power cut, is up to the disk. So P3 and P4 are only tested.
 - What they say of a file's contents assumes that nothing else changes it during the operation.
+- They take `pages` and `stage` to be two files. `open` checks that, and the check is only tested.
 - The checksum is proved to be the standard library's CRC-32. That this is R2's is only tested.
 - The driver's proofs begin with a parsed command, and end before its reply is turned into text.
 
 ## What's only tested
 - **P3 and P4.** On a simulated disk, a 13-page batch is torn at every byte, and meets a kill or a
   power cut at each file operation, including those of recovery. Each call of one recovery is also
-  made to fail in turn. The built driver is killed at random. A failed sync that's followed by a
-  power cut isn't covered (see NOTES.md).
-- That `open` makes the right folder and files, and that their names outlast a power cut.
+  made to fail in turn. The built driver is killed at random. What a failed sync can lose later
+  isn't covered (see NOTES.md).
+- That `open` makes the right folder and files, and that their names outlast a power cut. A
+  folder with links inside it is refused, or keeps its cues.
 - Parsing commands, failures 1 to 3, the text of each answer and the exit codes, by examples and
-  against a plain model of the spec. So are where `cut` stops, and the bytes that the drills write.
+  against a plain model of the spec. So are which drill a command runs, where `cut` stops, and the
+  bytes that the drills write.
 - Links out of the folder, input that can't be read and output that's lost, on the built driver.
 - Size: all 10,000 pages, full batches, and lines of several megabytes.
