@@ -17,6 +17,11 @@ fn expect_session(greeting: Str, exchanges: [(Str, Str)], exit_code: Int = 0) {
     == CommandResult { exit_code, stdout: "{greeting}\n{answers}" }
 }
 
+// Runs the driver on the folder d, with input that may end partway through a line.
+fn expect_output(input: Str, stdout: Str) {
+  expect run_command("d", input: input) == CommandResult { stdout }
+}
+
 test "anything but one argument is a usage error, and touches nothing" with scenarios {
   with_driver(() => {
     expect run_command("") == CommandResult { exit_code: 2, stderr: "usage\n" }
@@ -157,6 +162,49 @@ test "blank lines are skipped, and the last line needs no LF" with scenarios {
   with_driver(() => {
     expect run_command("d", input: "\n  \nget 1\r\n\nget 1")
       == CommandResult { stdout: "stage none restored 0\nerror malformed\nempty\n" }
+  })
+}
+
+test "a command that was cut short isn't run, even if it looks whole" with scenarios {
+  with_driver(() => {
+    expect_output(
+      "write 1:L:1:200:0 2:M:1:100:8000\nwrite 1:L:1:9:0 2:M:1:4500:80",
+      "stage none restored 0\nok 2\nerror unfinished\n",
+    )
+    expect_output(
+      "get 1\nget 2\nwrite 1:L:1:9:0",
+      "stage ok restored 0\nv1 1:L:1:200:0\nv1 2:M:1:100:8000\nerror unfinished\n",
+    )
+    expect_output(
+      "write 1:L:1:9:0 2:M:1:4500:8000\nget 2\nget 1",
+      "stage ok restored 0\nok 2\nv2 2:M:1:4500:8000\nerror unfinished\n",
+    )
+    expect_output("cut 0 1:L:1:5:0 ", "stage ok restored 0\nerror unfinished\n")
+    expect_output("get 1\n   ", "stage ok restored 0\nv2 1:L:1:9:0\n")
+  })
+}
+
+test "unfinished wins over the other errors" with scenarios {
+  with_driver(() => {
+    expect_output(
+      "wri\nget\nwri",
+      "stage none restored 0\nerror unknown\nerror missing\nerror unfinished\n",
+    )
+  })
+}
+
+test "an unfinished flip does nothing, and a stale stage brings an old cue back" with scenarios {
+  with_driver(() => {
+    expect_output(
+      "write 1:L:1:9:0 2:L:2:7:0\nhold\nwrite 1:L:1:10:0 3:L:3:8:0\nrewind\nflip 1\nflip 3",
+      "stage none restored 0\nok 2\nok\nok 2\nok\nok\nerror unfinished\n",
+    )
+    expect_session("stage ok restored 1", [
+      ("get 1", "v1 1:L:1:9:0"),
+      ("get 3", "v1 3:L:3:8:0"),
+      ("write 1:L:1:11:0", "ok 1"),
+      ("get 1", "v2 1:L:1:11:0"),
+    ])
   })
 }
 
