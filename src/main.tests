@@ -1,8 +1,8 @@
 // These tests run the real main on a simulated machine.
 import sim
 import server/scenarios {
-  CommandResult, becomes_true, main_host, read_file, run_command, set_disk_fault, start_command,
-  write_file,
+  CommandResult, becomes_true, main_host, read_file, read_file_bytes, run_command, set_disk_fault,
+  start_command, write_file,
 }
 import ./cue { Record }
 import ./layout
@@ -205,6 +205,37 @@ test "an unfinished flip does nothing, and a stale stage brings an old cue back"
       ("write 1:L:1:11:0", "ok 1"),
       ("get 1", "v2 1:L:1:11:0"),
     ])
+  })
+}
+
+// Each command, some that are refused, and lines that are blank or only look it.
+const every_kind_of_line = [
+  "write 1:L:1:9:0 12:M:1:4500:8000\n",
+  "hold\n",
+  "\n",
+  "  get  12 \n",
+  "write 1:L:1:10:0 1:L:1:256:0\n",
+  "write 3:L:3:8:0\n",
+  "   \n",
+  "rewind\n",
+  " \t\n",
+  "get 1\r\n",
+  "flip 12\n",
+  "write 12:L:1:0:0\n",
+  "cut 76 1:L:1:5:0\n",
+].join("")
+
+test "wherever the input is cut off, it's as if only its whole lines had been sent" with scenarios {
+  input = every_kind_of_line.first_bytes(each(0..=every_kind_of_line.size))
+  whole_lines = input[..(input.find_last('\n') else -1) + 1]
+  is_rest_blank = input[whole_lines.size..].bytes.all(byte => byte == ' ')
+  with_driver(() => {
+    var expected = run_command("whole", input: whole_lines)
+    if not is_rest_blank { expected.stdout.add("error unfinished\n") }
+
+    expect run_command("d", input: input) == expected
+    expect read_file_bytes("d/pages") == read_file_bytes("whole/pages")
+    expect read_file_bytes("d/stage") == read_file_bytes("whole/stage")
   })
 }
 

@@ -5,6 +5,7 @@ import ./main as driver
 
 type FewPages = Int where 0 <= it <= 3   // So that steps often meet on one page.
 type CutSize = Int where 0 <= it <= 280  // A write of three cues has 271 bytes.
+type LineSize = Int where 0 <= it <= 60  // A cut of three cues has up to 55 bytes before its LF.
 type Cue { page: FewPages, is_motor: Bool, value: u8, is_too_bright: Bool }
 type Cues = one(Cue) | two(Cue, Cue) | three(Cue, Cue, Cue)
 
@@ -16,6 +17,7 @@ type Step =
   | hold
   | rewind
   | reopen
+  | hang_up(Step, LineSize)  // The input ends after at most this much of the step's line.
 
 fn Cues.list(self) -> List<Cue> {
   match self {
@@ -44,6 +46,7 @@ fn Step.line(self) -> Text {
     :hold => "hold"
     :rewind => "rewind"
     :reopen => ""
+    :hang_up(step, size) => step.line().first_bytes(size)
   }
 }
 
@@ -122,7 +125,7 @@ fn Model.write(edit self, cues: [Cue], budget: Int, done: Str) -> Text {
   done
 }
 
-// Returns none if the step is to end the input.
+// Returns none if the step's line is blank.
 fn Model.answer(edit self, step: Step) -> Text? {
   match step {
     :write(cues) => return @write(cues.list(), 1000, "ok {cues.list().size}")
@@ -133,6 +136,7 @@ fn Model.answer(edit self, step: Step) -> Text? {
     :hold => @held = @stage
     :rewind => @stage = @held
     :reopen => return none
+    :hang_up(_, _) => return if step.line().is_empty() { none } else { "error unfinished" }
   }
 
   "ok"
@@ -145,11 +149,11 @@ test "the driver's answers and files match the model's" (steps: List<Step>) with
     var model = Model {}, input = ""
     var stdout = "{model.reopen()}\n"
     for step in all_steps {
-      input.add("{step.line()}\n")
+      input.add(if step is :hang_up(_, _) { step.line() } else { "{step.line()}\n" })
       answer = model.answer(step)
       if answer is some(line) { stdout.add("{line}\n") }
-      if answer is none or answer == "cut" {
-        exit_code = if answer is none { 0 } else { 3 }
+      if step is :reopen | :hang_up(_, _) or answer == "cut" {
+        exit_code = if answer == "cut" { 3 } else { 0 }
         expect run_command("d", input: input) == CommandResult { exit_code, stdout }
         expect read_file_bytes("d/pages") == model.pages
         expect read_file_bytes("d/stage") == copy model.stage.bytes
