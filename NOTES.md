@@ -12,11 +12,6 @@
   mend some of this, and the rest takes a rollback or new files. But the spec says to leave the
   files as a kill would, and R7 copies nothing over an equal version. The program follows the spec,
   so after `storage` from a failing disk, don't rely on rules 1 and 2.
-- **Should a last line without its LF be run?** It is now. So if a sender dies partway through
-  `write 1:L:1:9:0 2:M:1:4500:8000`, just the first cue may be stored, or a fade of 80, with an
-  `ok`. A command file that's still growing can be cut in the same way, as only its size at the
-  start is read. Ignoring such a line would stop both, but would drop the last command of a file
-  that just lacks its LF.
 
 ## Rules that must always hold
 1. A scene is never half changed. After a kill or a power cut, even during recovery, a batch is
@@ -26,11 +21,13 @@
 4. A refused command changes nothing, and a good batch is never refused.
 5. A page's version starts at 1 and rises by exactly one with each write.
 6. A damaged page is never shown as a cue, and doesn't stop the other pages from working.
+7. Wherever the input is cut off, the two files end up exactly as if only its whole lines had been
+   sent.
 
 ## Other rules
 - Only a space separates words. A tab or a CR is part of a word, so a line of tabs isn't blank.
-- A last line without its LF is still a command.
-- If standard input is a file, what's added to it once the driver has begun reading is ignored.
+- If standard input is a file, what's added to it once the driver has begun reading is ignored. If
+  it then ended partway through a line, that line is `unfinished`.
 - A number may have any count of digits, including leading zeros. A huge one is `range`, not
   `malformed`. A sign makes it `malformed`.
 - A stage with no records, more than 64, or a page twice is `bad`.

@@ -16,6 +16,9 @@ commands and the file formats, and NOTES.md has the open questions.
     v2 7:L:12:9:0
     v1 2:M:3:4500:8000
 
+End every command with an LF, even the last one in a file. Without it the command may have been cut
+short, so the driver doesn't run it, and answers `error unfinished`.
+
 ## Using the library
 The library is src/store.stet. This program, saved in src/, prints `v1 7:L:12:255:3000`:
 
@@ -52,7 +55,8 @@ has stopped partway, `get` and `write` fail with `NeedsRecovery` until you open 
 - **The drills** `cut`, `flip` and `rewind` sync what they write. `flip` writes only its slot's
   first byte, `rewind` only to `stage`, and `hold` nothing.
 - **The driver** changes the files only through the library, and not for a blank or refused line.
-  It only acknowledges a write once the library has stored the entries that were parsed.
+  It only acknowledges a write once the library has stored the entries that were parsed. A line that
+  it has found to lack its LF is never run, and is refused as `unfinished` unless it's only spaces.
 - No bytes can cause a panic in the code that parses commands, slots and stages.
 
 ## Where the proofs stop
@@ -61,7 +65,8 @@ has stopped partway, `get` and `write` fail with `NeedsRecovery` until you open 
 - What they say of a file's contents assumes that nothing else changes it during the operation.
 - They take `pages` and `stage` to be two files. `open` checks that, and the check is only tested.
 - The checksum is proved to be the standard library's CRC-32. That this is R2's is only tested.
-- The driver's proofs begin with a parsed command, and end before its reply is turned into text.
+- The driver's proofs begin with a line that has been read, don't say what it's parsed as, and end
+  before its reply is turned into text.
 
 ## What's only tested
 - **P3 and P4.** On a simulated disk, a 13-page batch is torn at every byte, and meets a kill or a
@@ -70,7 +75,9 @@ has stopped partway, `get` and `write` fail with `NeedsRecovery` until you open 
   isn't covered (see NOTES.md).
 - That `open` makes the right folder and files, and that their names outlast a power cut. A
   folder with links inside it is refused, or keeps its cues.
-- Parsing commands, failures 1 to 3, the text of each answer and the exit codes, by examples and
+- That the driver can tell whether a line had its LF. A session with every command is cut off at
+  each byte, and leaves the same files as its whole lines do.
+- Parsing commands, failures 2 to 4, the text of each answer and the exit codes, by examples and
   against a plain model of the spec. So are which drill a command runs, where `cut` stops, and the
   bytes that the drills write.
 - Links out of the folder, input that can't be read and output that's lost, on the built driver.

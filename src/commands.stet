@@ -11,11 +11,14 @@ pub type Command =
   | hold
   | rewind
 
-// Failures 1 to 3, and a lone page that's out of range. A batch's ranges are the planner's to
+// Failures 2 to 4, and a lone page that's out of range. A batch's ranges are the planner's to
 // check, so a malformed entry wins over one that's out of range, wherever each is in the line.
 pub type Mistake = unknown | missing | malformed | range
 
-// Returns none for a blank line. Only a space separates words, so a tab or a CR is part of one.
+// Only a space separates words, so a tab or a CR is part of one.
+pub fn is_blank(line: [u8]) -> Bool { line.all(byte => byte == ' ') }
+
+// Returns none for a blank line.
 pub fn parse(line: [u8]) -> Command? {
   words = line.split(' ').filter(word => not word.is_empty())
   name = try words.first()

@@ -34,13 +34,26 @@ fn run(folder: Path) -> u8 {
   print_now("stage {stage_word(recovery.stage)} restored {recovery.restored}")
 
   var cues = opened, input = io.stdin()
-  while input.read_until('\n') is some(line) {
+  while read_line(edit input) is some(line) {
     reply = answer(edit cues, line) else continue
     print_now(reply.text())
     if reply is :cut { return 3 }
   }
 
   0
+}
+
+// `bytes` leaves out the LF. A line that had none may be only the start of what was sent.
+type Line { bytes: List<u8>, has_lf: Bool }
+
+// Returns none at the end of the input.
+fn read_line(edit input: io.Reader) -> Line? {
+  start = input.position()
+  bytes = try input.read_until('\n')
+
+  // `read_until` doesn't say whether it found the LF, but if it did, it consumed that byte too.
+  has_lf = input.position() - start > bytes.size
+  Line { bytes, has_lf }
 }
 
 // A kill would lose buffered answers, and with them the record of which writes were done. If output
@@ -53,7 +66,7 @@ fn print_now(line: Str) {
 type Reply = ok | written(count: Size) | found(Slot) | cut | refused(word: Text)
 
 // Returns none for a blank line.
-fn answer(edit cues: Store, line: [u8]) -> Reply? {
+fn answer(edit cues: Store, line: Line) -> Reply? {
   // A line that's blank or refused changes nothing.
   claim if succeeds and result is none | some(:refused(_)) {
     io.File.write_at never called and io.File.resize never called
@@ -62,11 +75,22 @@ fn answer(edit cues: Store, line: [u8]) -> Reply? {
   // Any other gets the reply to the command that it holds.
   claim if succeeds and result is some(reply) and reply is not :refused(_) {
     last commands.parse(parsed) returned some(command)
-      and parsed == line
+      and parsed == line.bytes
       and is_reply_to(command, reply)
   }
 
-  perform(edit cues, try commands.parse(line)) catch failure {
+  // A line without its LF is never run, and gets no other error, whatever it holds.
+  claim if not line.has_lf {
+    perform never called
+      and succeeds
+      and result == if line.bytes.all(byte => byte == ' ') { none } else { :refused("unfinished") }
+  }
+
+  if not line.has_lf {
+    return if commands.is_blank(line.bytes) { none } else { :refused("unfinished") }
+  }
+
+  perform(edit cues, try commands.parse(line.bytes)) catch failure {
     match failure {
       commands.Mistake(mistake) => :refused(mistake.name)
       rules.Refusal(refusal) => :refused(refusal.name)

@@ -158,10 +158,9 @@ test "any cue at any version is restored, shown and written again" (record: Reco
   })
 }
 
-test "blank lines are skipped, and the last line needs no LF" with scenarios {
+test "blank lines are skipped, and a CR is part of a word" with scenarios {
   with_driver(() => {
-    expect run_command("d", input: "\n  \nget 1\r\n\nget 1")
-      == CommandResult { stdout: "stage none restored 0\nerror malformed\nempty\n" }
+    expect_output("\n  \nget 1\r\n\nget 1\n", "stage none restored 0\nerror malformed\nempty\n")
   })
 }
 

@@ -18,7 +18,7 @@ pub fn may_restore(slot: Slot, staged: Version) -> Bool {
   }
 }
 
-// Failures 4 to 7, in the order in which they win.
+// Failures 5 to 8, in the order in which they win.
 pub type Refusal = range | duplicate | damaged | full
 
 // Whether the batch's size and all of its fields are in range.
@@ -76,7 +76,7 @@ fn has_duplicate(entries: [Entry]) -> Bool {
 
 // The claims' terms. They take their numbers from SPEC.md, and not from the code that they judge.
 
-// The first of failures 4 to 7 that applies, if any does.
+// The first of failures 5 to 8 that applies, if any does.
 pub spec fn first_refusal(entries: [Entry], slots: [Slot]) -> Refusal? {
   if has_range_error(entries) { return :range }
   if repeats_a_page(entries) { return :duplicate }
