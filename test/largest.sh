@@ -40,3 +40,19 @@ expect_run 0
 printf '%s\n' "stage ok restored 0" "error range" "error range" "error malformed" \
   "v1 7:M:512:65535:999999" > expected
 expect_run 0
+
+# A last line without its LF isn't run, however long it is, and wherever it ends among the pieces
+# that are read from a file or a pipe. With its LF, it's answered as usual.
+cp -R d before
+for size in 4095 4096 4097 12288 65535 65536 65537 5000000; do
+  printf "%${size}s" "flip 7" > in
+  printf '%s\n' "stage ok restored 0" "error unfinished" > expected
+  expect_run 0
+  cat in | "$PROGRAM" d | cmp expected -
+
+  printf "%$((size - 1))s\n" "get 7" > in
+  printf '%s\n' "stage ok restored 0" "v1 7:M:512:65535:999999" > expected
+  expect_run 0
+  cat in | "$PROGRAM" d | cmp expected -
+done
+diff -r before d
