@@ -5,13 +5,6 @@
   damaged slot. So after `hold`, a second write, `rewind` and `flip`, reopening shows the older
   cue, and its next version number is used twice. It takes a stale stage and damage together. The
   program follows R7.
-- **Should recovery make up for a failed sync?** Bytes whose sync failed can still read back, though
-  no later sync saves them. The next run takes them for saved, and they go at a power cut or
-  whenever the system drops them from memory. That can leave half a scene, and lose even a later
-  run's `ok` write to the same part of the file. Rewriting the staged slots that look right would
-  mend some of this, and the rest takes a rollback or new files. But the spec says to leave the
-  files as a kill would, and R7 copies nothing over an equal version. The program follows the spec,
-  so after `storage` from a failing disk, don't rely on rules 1 and 2.
 
 ## Rules that must always hold
 1. A scene is never half changed. After a kill or a power cut, even during recovery, a batch is
@@ -23,6 +16,10 @@
 6. A damaged page is never shown as a cue, and doesn't stop the other pages from working.
 7. Wherever the input is cut off, the two files end up exactly as if only its whole lines had been
    sent.
+
+Rules 1 and 2 have a limit: after a failed sync, they hold only if the controller is powered off and
+on before the folder is opened again. Otherwise cues can go back, and their versions with them
+(README.md, "Limits").
 
 ## Other rules
 - Only a space separates words. A tab or a CR is part of a word, so a line of tabs isn't blank.

@@ -33,6 +33,26 @@ The library is src/store.stet. This program, saved in src/, prints `v1 7:L:12:25
 
 A refused batch fails with a `rules.Refusal`, and a disk failure with an `io.Error`. After a write
 has stopped partway, `get` and `write` fail with `NeedsRecovery` until you open the folder again.
+Before you do that after an `io.Error`, see the first limit below.
+
+## Limits
+### After `storage`, power the controller off and on
+`storage` may mean that a sync failed: the disk didn't save what it was given. The system can go on
+showing those bytes from memory, so if you simply start the driver again, all looks well, and it
+never saves them. They go at the next power cut, or whenever the system needs the memory. You can
+then lose:
+- some of the batch that was being written or recovered, which leaves half a scene
+- later writes to nearby pages, even though they were answered `ok`
+
+Those pages go back to an older cue, or read as `empty` or `damaged`.
+
+So power the controller off and on **before anything opens the folder again**, and don't let a
+script restart the driver after `storage`. The interrupted batch is then there wholly or not at all,
+and no write that was answered `ok` is lost. Use `get` to see whether the batch needs sending again.
+If `storage` comes back, do the same again. Once the folder has been opened, it's too late to rely
+on a power cycle: do one anyway, then check the cues, and send again any that are wrong.
+
+This was checked on a simulated disk, and not on a real one that was failing.
 
 ## What's proved
 - **The formats (R1 to R4).** Records and stages are written as exactly the spec's bytes. A slot is
@@ -71,8 +91,10 @@ has stopped partway, `get` and `write` fail with `NeedsRecovery` until you open 
 ## What's only tested
 - **P3 and P4.** On a simulated disk, a 13-page batch is torn at every byte, and meets a kill or a
   power cut at each file operation, including those of recovery. Each call of one recovery is also
-  made to fail in turn. The built driver is killed at random. What a failed sync can lose later
-  isn't covered (see NOTES.md).
+  made to fail in turn. The built driver is killed at random.
+- **A power cycle after a failed sync.** Each sync of a write, of recovery and of making the folder
+  is made to fail in turn. After a power cycle the batch is whole or absent, and earlier and later
+  writes outlast a further power cut.
 - That `open` makes the right folder and files, and that their names outlast a power cut. A
   folder with links inside it is refused, or keeps its cues.
 - That the driver can tell whether a line had its LF. A session with every command is cut off at

@@ -2,6 +2,7 @@
 import io
 import system { FakeDisk }
 import ./cue { Entry, Slot }
+import ./layout
 import ./samples { light, light_record }
 import ./store { Store }
 
@@ -165,6 +166,123 @@ test "the first write outlasts a power cut, even if a run was killed as it made 
     Disk.restart(each(0..8))
     expect open_store().get(1) == :valid(light_record(1))
   }
+}
+
+// What a failed sync does with the bytes that it should have saved.
+type FailedSync = loses_them | loses_new_space | shows_freed_blocks | saves_them
+
+// Lets this many syncs through, and fails the next. Returns whether `work` got that far and failed.
+fn meets_failed_sync<E>(syncs: Int, kind: FailedSync, work: fn() fails E) -> Bool {
+  Disk.syncs_before_failure = syncs
+  Disk.shows_freed_blocks = kind is :shows_freed_blocks
+  Disk.false_sync_failures = if kind is :saves_them { 1 } else { 0 }
+  work() catch _ {
+    expect Disk.has_met_fault
+    Disk.syncs_before_failure = none
+    if kind is :loses_new_space { Disk.lose_added_bytes() }
+    return true
+  }
+
+  Disk.syncs_before_failure = none
+  false
+}
+
+// Checks that later writes, and the scene, outlast another power cut. Pages 201 and 12 share blocks
+// with the batch, and the last write takes their place in the stage.
+fn expect_later_writes_last(has_batch: Bool) {
+  later_pages = [12, 201, 300]
+  var cues = open_store()
+  for page in later_pages { cues.write([light(page)]) }
+  Disk.restart(0)
+  expect has_batch_after_recovery() == has_batch
+  reopened = open_store()
+  for page in later_pages { expect reopened.get(page) == :valid(light_record(page)) }
+}
+
+// A write syncs `stage` and then `pages`.
+const syncs_in_write = 2
+
+test "any sync fails in a write, and after a power cycle the batch is whole and nothing is lost" {
+  var cues = store_with_old_scene()
+  syncs = each(0..=syncs_in_write)
+  has_failed =
+    meets_failed_sync(syncs, each(FailedSync.all), () => cues.write(lights(batch_pages, new_level)))
+  expect has_failed == (syncs < syncs_in_write)
+
+  Disk.restart(each(0..20))
+  has_batch = has_batch_after_recovery()
+  expect has_batch or syncs == 0
+  expect_later_writes_last(has_batch)
+}
+
+// `open` syncs the names of the folder and its two files, then `stage` if it's ok, and `pages`.
+const syncs_in_open = 5
+
+test "any sync fails in recovery, and after a power cycle the batch is whole and nothing is lost" {
+  changes = each(0..=changes_in_write)
+  with Fs, Disk, FileInfo, FileControl = disk_after_killed_write(changes) {
+    if each(false, true) { Disk.restart(1) }  // The write may have met a power cut instead.
+    is_stage_ok = layout.decode_stage(io.read("d/stage")) is :ok(_)
+    syncs = each(0..=syncs_in_open)
+    has_failed = meets_failed_sync(syncs, each(FailedSync.all), () => { _ = store.open("d") })
+    expect has_failed == (syncs < syncs_in_open - if is_stage_ok { 0 } else { 1 })
+
+    Disk.restart(each(0..4))
+    has_batch = has_batch_after_recovery()
+    expect has_batch or changes <= changes_to_stage
+    expect_later_writes_last(has_batch)
+  }
+}
+
+test "any sync fails as the folder is made or first written, and a power cycle makes it safe" {
+  syncs = each(0..=syncs_in_open - 1 + syncs_in_write)
+  has_failed = meets_failed_sync(syncs, each(FailedSync.all), () => {
+    var cues = open_store()
+    cues.write([light(1), light(200)])
+  })
+
+  expect has_failed == (syncs < syncs_in_open - 1 + syncs_in_write)
+
+  Disk.restart(each(0..8))
+  var cues = open_store()
+  has_batch = cues.get(1) == :valid(light_record(1))
+  for page in 2..=3 { cues.write([light(page)]) }
+  Disk.restart(0)
+  reopened = open_store()
+  for page in [1, 200] {
+    expect reopened.get(page) == if has_batch { :valid(light_record(page)) } else { :empty }
+  }
+
+  for page in 2..=3 { expect reopened.get(page) == :valid(light_record(page)) }
+}
+
+// The next two tests show the losses that README.md warns of, so that its warning stays true.
+test "without a power cycle, a failed sync of pages can lose half a scene and a later write" {
+  var cues = store_with_old_scene()
+  expect meets_failed_sync(1, :loses_them, () => cues.write(lights(batch_pages, new_level)))
+
+  var reopened = open_store()
+  expect shows_new_scene(reopened)
+  for page in [12, 201, 300] { reopened.write([light(page)]) }
+  if each(false, true) { Disk.restart(0) } else { Disk.drop_cache() }
+
+  later = open_store()
+  expect later.get(0) == :valid(light_record(0, 2, new_level))
+  expect later.get(95) == :valid(light_record(95, 1, old_level))
+  expect later.get(201) == :empty
+}
+
+test "without a power cycle, a failed sync of the stage can lose half a scene" {
+  var cues = store_with_old_scene()
+  expect meets_failed_sync(0, :loses_them, () => cues.write(lights(batch_pages, new_level)))
+
+  // The power fails as recovery copies from a stage that isn't on the disk.
+  Disk.power_loss_after = changes_in_recovery / 2
+  expect store.open("d") fails io.Error { .. }
+  Disk.restart(1)
+
+  later = open_store()
+  expect not shows_old_scene(later) and not shows_new_scene(later)
 }
 
 type Drill = cut_in_stage | cut_in_slot | flip | rewind

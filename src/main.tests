@@ -292,7 +292,7 @@ fn check_interrupted_writes(except: sim.FaultKind) {
 }
 
 // Disk errors and power cuts are tried apart. The run after a failed sync can't tell that what it
-// reads isn't on the disk, so a later power cut may undo it (see the open questions in NOTES.md).
+// reads isn't on the disk, so a later power cut may undo it (see the limits in README.md).
 test "after a kill or a power cut, no scene is mixed and no ok is lost" with scenarios {
   with_driver(() => check_interrupted_writes(except: :error))
 }
