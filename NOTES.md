@@ -1,11 +1,5 @@
 # Notes
 
-## Open questions
-- **Should recovery bring back an old version over damage?** R7 copies a staged record over any
-  damaged slot. So after `hold`, a second write, `rewind` and `flip`, reopening shows the older
-  cue, and its next version number is used twice. It takes a stale stage and damage together. The
-  program follows R7.
-
 ## Rules that must always hold
 1. A scene is never half changed. After a kill or a power cut, even during recovery, a batch is
    there wholly or not at all.
@@ -17,9 +11,11 @@
 7. Wherever the input is cut off, the two files end up exactly as if only its whole lines had been
    sent.
 
-Rules 1 and 2 have a limit: after a failed sync, they hold only if the controller is powered off and
-on before the folder is opened again. Otherwise cues can go back, and their versions with them
-(README.md, "Limits").
+Rules 1, 2 and 5 have two limits, which README.md explains:
+- After a failed sync, they hold only if the controller is powered off and on before the folder is
+  opened again.
+- Recovery copies even a stale stage over a damaged slot (R7). That brings back the page's older
+  cue, and its next version number is used twice.
 
 ## Other rules
 - Only a space separates words. A tab or a CR is part of a word, so a line of tabs isn't blank.

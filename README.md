@@ -2,7 +2,7 @@
 
 A library that keeps a stage controller's lighting and motor cues, and a driver for it. Each batch
 is staged before it's written in place, so a power cut leaves no half-changed scene. SPEC.md has the
-commands and the file formats, and NOTES.md has the open questions.
+commands and the file formats, and NOTES.md has the rules that must always hold.
 
 ## Running the driver
 `stet build` writes the driver to tmp/main. This tears a write, and then recovers it:
@@ -54,6 +54,21 @@ on a power cycle: do one anyway, then check the cues, and send again any that ar
 
 This was checked on a simulated disk, and not on a real one that was failing.
 
+### An old stage can bring an old cue back over damage
+A damaged page's version can't be trusted, so recovery repairs it from `stage` without knowing which
+was newer. The page then shows an older cue with no warning, and its next write gets a version
+number that has been used before. It takes all of these together:
+1. `stage` holds a whole batch that has the page, but is older than the page's last write. Ordinary
+   writes, kills and power cuts never leave that. It comes from `hold` and `rewind`, from putting
+   back an old copy of `stage`, or from a disk that lost a write to it, as after a failed sync with
+   no power cycle.
+2. That page's slot is damaged or wiped, by `flip` or by the disk.
+3. The folder is opened before another write has replaced `stage`.
+
+For example, write page 1, `hold`, write it again, `rewind`, `flip 1` and reopen. Page 1 is back at
+its version 1, and the next write makes a second version 2. So if `stage` may be old and the driver
+starts with `restored` above 0, check the cues.
+
 ## What's proved
 - **The formats (R1 to R4).** Records and stages are written as exactly the spec's bytes. A slot is
   empty exactly when it's all zeros, and valid exactly when it holds a record for its own page. A
@@ -85,8 +100,8 @@ This was checked on a simulated disk, and not on a real one that was failing.
 - What they say of a file's contents assumes that nothing else changes it during the operation.
 - They take `pages` and `stage` to be two files. `open` checks that, and the check is only tested.
 - The checksum is proved to be the standard library's CRC-32. That this is R2's is only tested.
-- The driver's proofs begin with a line that has been read, don't say what it's parsed as, and end
-  before its reply is turned into text.
+- The driver's proofs begin with a line that has been read, and end before its reply is turned into
+  text. They don't say that the line is parsed rightly.
 
 ## What's only tested
 - **P3 and P4.** On a simulated disk, a 13-page batch is torn at every byte, and meets a kill or a

@@ -256,7 +256,7 @@ test "any sync fails as the folder is made or first written, and a power cycle m
   for page in 2..=3 { expect reopened.get(page) == :valid(light_record(page)) }
 }
 
-// The next two tests show the losses that README.md warns of, so that its warning stays true.
+// The next three tests show the losses that README.md warns of, so that its warning stays true.
 test "without a power cycle, a failed sync of pages can lose half a scene and a later write" {
   var cues = store_with_old_scene()
   expect meets_failed_sync(1, :loses_them, () => cues.write(lights(batch_pages, new_level)))
@@ -283,6 +283,16 @@ test "without a power cycle, a failed sync of the stage can lose half a scene" {
 
   later = open_store()
   expect not shows_old_scene(later) and not shows_new_scene(later)
+}
+
+test "without a power cycle, a failed sync can leave a stale stage, to be copied over damage" {
+  var cues = store_with_old_scene()
+  expect meets_failed_sync(0, :shows_freed_blocks, () => cues.write(lights(old_pages, new_level)))
+  expect open_store().get(0) == :valid(light_record(0, 2, new_level))
+
+  Disk.restart(0)
+  open_store().flip(0)
+  expect open_store().get(0) == :valid(light_record(0, 1, old_level))
 }
 
 type Drill = cut_in_stage | cut_in_slot | flip | rewind
