@@ -1,21 +1,27 @@
 # Notes
 
 ## Rules that must always hold
-1. A scene is never half changed. After a kill or a power cut, even during recovery, a batch is
-   there wholly or not at all.
-2. A write that was answered `ok` is never lost.
+1. A scene is never half changed. After a kill or a power cut in a write, a repair or a recovery, a
+   batch is there wholly or not at all. A torn repair never leaves a damaged page's old cue beside
+   the rest of the new scene.
+2. A write or a repair that was answered `ok` is never lost.
 3. Recovery never replaces a valid cue with an older one, and a second recovery restores nothing.
 4. A refused command changes nothing, and a good batch is never refused.
-5. A page's version starts at 1 and rises by exactly one with each write.
+5. A page's version starts at 1 and rises by exactly one with each write or repair. Only a damaged
+   page's version ever starts again, at 1, when it's repaired.
 6. A damaged page is never shown as a cue, and doesn't stop the other pages from working.
 7. Wherever the input is cut off, the two files end up exactly as if only its whole lines had been
    sent.
+8. A repair changes only the pages that it names. If it's interrupted, it may change the bytes of a
+   damaged slot, but only to others that read as `damaged`.
+9. `check` and `list` say of each page just what `get` would, and change neither file.
 
-Rules 1, 2 and 5 have two limits, which README.md explains:
+Rules 1, 2, 3 and 5 have two limits, which README.md explains:
 - After a failed sync, they hold only if the controller is powered off and on before the folder is
   opened again.
 - Recovery copies even a stale stage over a damaged slot (R7). That brings back the page's older
-  cue, and its next version number is used twice.
+  cue, and its next version number is used twice. A stale stage from before a repair can also
+  bring the old cue back over the repaired page, with no new damage, as its version may be higher.
 
 ## Other rules
 - Only a space separates words. A tab or a CR is part of a word, so a line of tabs isn't blank.
@@ -25,7 +31,9 @@ Rules 1, 2 and 5 have two limits, which README.md explains:
   `malformed`. A sign makes it `malformed`.
 - A stage with no records, more than 64, or a page twice is `bad`.
 - `cut` prints `cut` and exits 3 even if BYTES is enough for the whole write. `cut 0` still empties
-  the stage.
+  the stage, and so does a `cut` of a repair that runs out of bytes before it reaches the stage.
+- If a repair is stopped before it empties the stage, recovery still copies from the earlier batch.
+  A damaged page that's in that batch gets its old cue back, as if the repair had never been sent.
 - `cut`, `flip` and `rewind` sync what they write.
 - Each answer is written out before the next command begins.
 - The argument is always the folder, even if it's `--help`. Missing folders above it are created.
