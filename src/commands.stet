@@ -1,11 +1,12 @@
 // Reads the driver's command lines.
 must not panic
 
-import ./cue { Entry, Kind, Page }
+import ./cue { Entry, Kind, Page, max_page }
 
 pub type Command =
   | write(List<Entry>)
   | get(Page)
+  | list(first: Page, last: Page)
   | cut(max_bytes: Size, entries: List<Entry>)
   | flip(Page)
   | hold
@@ -26,6 +27,7 @@ pub fn parse(line: [u8]) -> Command? {
   match name.utf8() else fail Mistake.unknown {
     "write" => :write(parse_entries(operands))
     "get" => :get(parse_lone_page(operands))
+    "list" => parse_list(operands)
     "cut" => parse_cut(operands)
     "flip" => :flip(parse_lone_page(operands))
     "hold" if operands.is_empty() => :hold
@@ -33,6 +35,16 @@ pub fn parse(line: [u8]) -> Command? {
     "hold" | "rewind" => fail Mistake.malformed
     else => fail Mistake.unknown
   }
+}
+
+fn parse_list(words: [[u8]]) -> Command {
+  if words.is_empty() { return :list(0, max_page) }
+  if words.size < 2 { fail Mistake.missing }
+  if words.size > 2 { fail Mistake.malformed }
+
+  // Both are read before either is checked, since `malformed` wins over `range`.
+  (first, last) = (parse_number(words[0]), parse_number(words[1]))
+  :list(page_of(first), page_of(last))
 }
 
 fn parse_cut(words: [[u8]]) -> Command {
@@ -43,8 +55,10 @@ fn parse_cut(words: [[u8]]) -> Command {
 fn parse_lone_page(words: [[u8]]) -> Page {
   if words.is_empty() { fail Mistake.missing }
   [word] = words else fail Mistake.malformed
-  Page.of(parse_number(word)) else fail Mistake.range
+  page_of(parse_number(word))
 }
+
+fn page_of(number: Size) -> Page { Page.of(number) else fail Mistake.range }
 
 fn parse_entries(words: [[u8]]) -> List<Entry> {
   if words.is_empty() { fail Mistake.missing }

@@ -48,3 +48,10 @@ test "the drills" {
     each("cut -1 1:L:1:0:0", "cut 5 5", "flip 1 2", "hold 1", "rewind x")
   ) fails :malformed
 }
+
+test "list takes two pages or none" {
+  expect parse("list") == :list(0, 9999) and parse("list 007 40") == :list(7, 40)
+  expect parse(each("list 5", "list x", "list 10000")) fails :missing
+  expect parse(each("list 1 2 3", "list 10000 x", "list x 10000", "list -1 5")) fails :malformed
+  expect parse(each("list 0 10000", "list 10000 0", "list 0 {"9".repeat(100)}")) fails :range
+}

@@ -1,6 +1,7 @@
 // What a cue is, and the limits on its fields.
 
-pub type Page = Int where 0 <= it <= 9999
+pub const max_page = 9999
+pub type Page = Int where 0 <= it <= max_page
 
 pub const max_version = 999_999_999
 pub type Version = Int where 1 <= it <= max_version

@@ -4,7 +4,7 @@ import ./commands { Command }
 import ./cue { Slot }
 import ./layout { Stage }
 import ./rules
-import ./store { Store }
+import ./store { Listed, Store }
 
 // The files are only reached through the library, so its claims cover every change to them.
 claim never uses files except [
@@ -63,7 +63,13 @@ fn print_now(line: Str) {
   _ = Stdout.flush()
 }
 
-type Reply = ok | written(count: Size) | found(Slot) | cut | refused(word: Text)
+type Reply =
+  | ok
+  | written(count: Size)
+  | found(Slot)
+  | listed(List<Listed>)
+  | cut
+  | refused(word: Text)
 
 // Returns none for a blank line.
 fn answer(edit cues: Store, line: Line) -> Reply? {
@@ -104,7 +110,7 @@ fn perform(edit cues: Store, command: Command) -> Reply {
   claim if succeeds { is_reply_to(command, result) }
 
   // No command changes the files twice, so a version rises by one and a read changes nothing.
-  claim changing_calls() <= if command is :get(_) | :hold { 0 } else { 1 }
+  claim changing_calls() <= if command is :get(_) | :list(_, _) | :hold { 0 } else { 1 }
 
   match command {
     :write(entries) => {
@@ -112,6 +118,7 @@ fn perform(edit cues: Store, command: Command) -> Reply {
       :written(entries.size)
     }
     :get(page) => :found(cues.get(page))
+    :list(first, last) => :listed(cues.list(first, last))
     :cut(max_bytes, entries) => {
       cues.cut(entries, max_bytes)
       :cut
@@ -138,9 +145,19 @@ fn Reply.text(self) -> Text {
     :found(:empty) => "empty"
     :found(:damaged) => "damaged"
     :found(:valid(record)) => "v{record.version} {record.entry}"
+    :listed(listed) => "pages {counted(listed.map(item => listed_word(item)))}"
     :cut => "cut"
     :refused(word) => "error {word}"
   }
+}
+
+// The count of the words, and then the words themselves if there are any.
+fn counted(words: [Text]) -> Text {
+  if words.is_empty() { "0" } else { "{words.size}: {words.join(" ")}" }
+}
+
+fn listed_word(item: Listed) -> Text {
+  if item.slot is :valid(record) { "{record.entry}" } else { "{item.page}:damaged" }
 }
 
 table stage_word(stage: Stage) -> Str {
@@ -151,13 +168,16 @@ table stage_word(stage: Stage) -> Str {
 
 // The claims' terms.
 
-// A write is only acknowledged once the library has stored those entries, and `get` shows what the
-// library found on that page.
+// A write is only acknowledged once the library has stored those entries, and a read shows what the
+// library found on those pages.
 spec fn is_reply_to(command: Command, reply: Reply) -> Bool {
   match command {
     :write(entries) =>
       reply == :written(entries.size) and last Store.write(_, given) returned _ and given == entries
     :get(page) => last Store.get(_, given) returned slot and given == page and reply == :found(slot)
+    :list(first, last_page) => last Store.list(_, from, to) returned listed
+      and (from, to) == (first, last_page)
+      and reply == :listed(listed)
     :cut(_, _) => reply is :cut
     :flip(_) | :hold | :rewind => reply is :ok
   }

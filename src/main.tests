@@ -131,6 +131,20 @@ test "junk in the files damages only its own page" with scenarios {
   })
 }
 
+test "list shows the cues and the damage in its range" with scenarios {
+  with_driver(() => {
+    expect_session("stage none restored 0", [
+      ("list", "pages 0"),
+      ("write 9999:L:1:0:0 2:M:3:4500:8000", "ok 2"),
+      ("flip 7", "ok"),
+      ("list", "pages 3: 2:M:3:4500:8000 7:damaged 9999:L:1:0:0"),
+      ("list 2 7", "pages 2: 2:M:3:4500:8000 7:damaged"),
+      ("list 3 6", "pages 0"),
+      ("list 7 2", "error range"),
+    ])
+  })
+}
+
 test "a page's last version can be written, and then it's full" with scenarios {
   with_driver(() => {
     write_file("d/pages", "0000 999999998 L 001 00000 000000 AAB4C877\n")
@@ -221,6 +235,7 @@ const every_kind_of_line = [
   "get 1\r\n",
   "flip 12\n",
   "write 12:L:1:0:0\n",
+  "list 1 12\n",
   "cut 76 1:L:1:5:0\n",
 ].join("")
 

@@ -13,6 +13,7 @@ type Step =
   | write(Cues)
   | cut(CutSize, Cues)
   | get(FewPages)
+  | list(FewPages, FewPages)
   | flip(FewPages)
   | hold
   | rewind
@@ -42,6 +43,7 @@ fn Step.line(self) -> Text {
     :write(cues) => "write {cues.list().map(cue => cue.word()).join(" ")}"
     :cut(size, cues) => "cut {size} {cues.list().map(cue => cue.word()).join(" ")}"
     :get(page) => "get {page}"
+    :list(first, last) => "list {first} {last}"
     :flip(page) => "flip {page}"
     :hold => "hold"
     :rewind => "rewind"
@@ -125,6 +127,24 @@ fn Model.write(edit self, cues: [Cue], budget: Int, done: Str) -> Text {
   done
 }
 
+fn Model.list(self, first: Int, last: Int) -> Text {
+  if first > last { return "error range" }
+  var count = 0, words = ""
+  for page in first..=last {
+    if @stored(page) is some(record) {
+      words.add(" {record.cue.word()}")
+    } else if @is_damaged(page) {
+      words.add(" {page}:damaged")
+    } else {
+      continue
+    }
+
+    count += 1
+  }
+
+  if count == 0 { "pages 0" } else { "pages {count}:{words}" }
+}
+
 // Returns none if the step's line is blank.
 fn Model.answer(edit self, step: Step) -> Text? {
   match step {
@@ -132,6 +152,7 @@ fn Model.answer(edit self, step: Step) -> Text? {
     :cut(size, cues) => return @write(cues.list(), size, "cut")
     :get(page) if @stored(page) is some(record) => return "v{record.version} {record.cue.word()}"
     :get(page) => return if @is_damaged(page) { "damaged" } else { "empty" }
+    :list(first, last) => return @list(first, last)
     :flip(page) => @put(page, [255 - @slot(page)[0]])
     :hold => @held = @stage
     :rewind => @stage = @held

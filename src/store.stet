@@ -23,6 +23,9 @@ pub type NeedsRecovery {}
 // What `open` found in the staging file, and how many records it copied from there.
 pub data Recovery { stage: Stage, restored: Size }
 
+// A page whose slot isn't empty.
+pub data Listed { page: Page, slot: Slot }
+
 // Creates the folder and its files if they're missing, and recovers.
 pub fn open(folder: Path) -> (Store, Recovery) {
   // No store is handed out until it has been recovered, and nothing else here writes to its files.
@@ -62,6 +65,32 @@ pub fn Store.get(self, page: Page) -> Slot {
 
   if @needs_recovery { fail NeedsRecovery {} }
   @read_slot(page)
+}
+
+// Returns the pages in this range, with both ends, whose slots aren't empty. If `first` is above
+// `last`, it fails with `rules.Refusal.range`.
+pub fn Store.list(self, first: Page, last: Page) -> List<Listed> {
+  // R10: it gives each of those pages once, in order, with the slot that `get` would give.
+  claim never uses files except [files.read]
+  claim fails == (@needs_recovery or first > last or io.File.read_at failed _)
+  claim if @needs_recovery { fails NeedsRecovery }
+  claim every pages: List<u8> {
+    if succeeds and io.holds(@pages.name, pages) { is_list_of(result, pages, first, last) }
+  }
+
+  if @needs_recovery { fail NeedsRecovery {} }
+  if first > last { fail rules.Refusal.range }
+
+  var listed = List<Listed>()
+  for at, slot in @read_slots(first, last) {
+    invariant every pages: List<u8> {
+      if io.holds(@pages.name, pages) { is_list_of(listed, pages, first, first + at - 1) }
+    }
+
+    if slot is not :empty { listed.push(Listed { page: first + at, slot }) }
+  }
+
+  listed
 }
 
 // Stores all of the entries durably, or fails with a `rules.Refusal` and changes nothing.
@@ -315,6 +344,26 @@ fn Store.read_slot(self, page: Page) -> Slot {
   layout.decode_slot(page, bytes[..size])
 }
 
+// As `read_slot` for each page in the range, but with one read of the file.
+fn Store.read_slots(self, first: Page, last: Page) -> List<Slot> {
+  require first <= last
+
+  claim if succeeds { result.size == last - first + 1 }
+  claim every pages: List<u8> {
+    if succeeds and io.holds(@pages.name, pages) {
+      every at, slot in result { slot == layout.slot_in(pages, first + at) }
+    }
+  }
+
+  count = last - first + 1
+  var bytes = List.filled(count * layout.record_size, u8(0))
+  size = @pages.read_at(layout.slot_offset(first), edit bytes)
+  List.filled_by(count, at => {
+    start = at * layout.record_size
+    layout.decode_slot(first + at, bytes[min(start, size)..min(start + layout.record_size, size)])
+  })
+}
+
 fn Store.write_slot(self, record: Record, max_bytes: Size = layout.record_size) {
   bytes = layout.encode_record(record)
   @pages.write_at(layout.slot_offset(record.page()), bytes.first_items(max_bytes))
@@ -342,6 +391,19 @@ fn Store.replace_stage(self, bytes: [u8]) {
 // Each entry's own slot, if the file `pages` holds these bytes.
 spec fn slots_of(entries: [Entry], pages: [u8]) -> [Slot] {
   entries.map(entry => layout.slot_in(pages, entry.page))
+}
+
+// R10. The pages rise, and they're just those in the range whose slots aren't empty.
+spec fn is_list_of(listed: [Listed], pages: [u8], first: Int, last: Int) -> Bool {
+  (every at in 1..listed.size { listed[at - 1].page < listed[at].page })
+    and (every item in listed {
+      first <= item.page <= last
+        and item.slot == layout.slot_in(pages, item.page)
+        and item.slot is not :empty
+    })
+    and every page in first..=last {
+      layout.slot_in(pages, page) is :empty or any item in listed { item.page == page }
+    }
 }
 
 // Whether the batch that was planned is right for these entries and this file.

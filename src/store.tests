@@ -55,6 +55,31 @@ test "a refused batch changes nothing, and the other pages stay usable" {
   expect store.get(0) == :valid(light_record(0, 2))
 }
 
+// Leaves page 0 valid, page 1 empty, page 2 with another page's record and page 3 flipped. Page 4
+// is valid, unless the file ends inside it.
+fn store_with_odd_slots(file_size: Size) -> Store {
+  var store = open_store()
+  store.write([light(0), light(3), light(4)])
+  put_in_slot(2, layout.encode_record(light_record(0)))
+  store.flip(3)
+  io.open_to_write("d/pages").resize(file_size)
+  store
+}
+
+test "list says what get does of each page in its range, wherever the file ends" {
+  store = store_with_odd_slots(each(0, 1, 43, 44, 172, 214, 215, 216))
+  (first, last) = (each(0..7), each(0..7))
+  changes = Fs.changes_tried
+  if first > last {
+    expect store.list(first, last) fails rules.Refusal.range
+  } else {
+    all = List.filled_by(7, page => Listed { page, slot: store.get(page) })
+    expect store.list(first, last) == all[first..=last].filter(item => item.slot is not :empty)
+  }
+
+  expect Fs.changes_tried == changes
+}
+
 test "recovery copies over empty, damaged and older slots, once, and leaves the stage alone" {
   batch: Batch = List.filled_by(5, page => light_record(page, 5, level: 99))
   Fs.write_file("d/stage", layout.encode_stage(batch))
@@ -92,6 +117,7 @@ test "after a write fails partway, the store does nothing until it's opened agai
   Fs.failing_changes = [each(0..6)]
   expect store.write([light(1), light(2)]) fails io.Error { .. }
   expect store.get(1) fails NeedsRecovery { .. }
+  expect store.list(0, 9999) fails NeedsRecovery { .. }
   expect store.write([light(3)]) fails NeedsRecovery { .. }
 
   reopened = open_store()
