@@ -7,6 +7,7 @@ pub type Command =
   | write(List<Entry>)
   | get(Page)
   | list(first: Page, last: Page)
+  | check
   | cut(max_bytes: Size, entries: List<Entry>)
   | flip(Page)
   | hold
@@ -28,11 +29,12 @@ pub fn parse(line: [u8]) -> Command? {
     "write" => :write(parse_entries(operands))
     "get" => :get(parse_lone_page(operands))
     "list" => parse_list(operands)
+    "check" if operands.is_empty() => :check
     "cut" => parse_cut(operands)
     "flip" => :flip(parse_lone_page(operands))
     "hold" if operands.is_empty() => :hold
     "rewind" if operands.is_empty() => :rewind
-    "hold" | "rewind" => fail Mistake.malformed
+    "check" | "hold" | "rewind" => fail Mistake.malformed
     else => fail Mistake.unknown
   }
 }

@@ -55,3 +55,8 @@ test "list takes two pages or none" {
   expect parse(each("list 1 2 3", "list 10000 x", "list x 10000", "list -1 5")) fails :malformed
   expect parse(each("list 0 10000", "list 10000 0", "list 0 {"9".repeat(100)}")) fails :range
 }
+
+test "check takes no words" {
+  expect parse("check ") == :check
+  expect parse(each("check 1", "check x", "check 0 9999")) fails :malformed
+}

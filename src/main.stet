@@ -4,7 +4,7 @@ import ./commands { Command }
 import ./cue { Slot }
 import ./layout { Stage }
 import ./rules
-import ./store { Listed, Store }
+import ./store { Health, Listed, Store }
 
 // The files are only reached through the library, so its claims cover every change to them.
 claim never uses files except [
@@ -68,6 +68,7 @@ type Reply =
   | written(count: Size)
   | found(Slot)
   | listed(List<Listed>)
+  | checked(Health)
   | cut
   | refused(word: Text)
 
@@ -110,7 +111,7 @@ fn perform(edit cues: Store, command: Command) -> Reply {
   claim if succeeds { is_reply_to(command, result) }
 
   // No command changes the files twice, so a version rises by one and a read changes nothing.
-  claim changing_calls() <= if command is :get(_) | :list(_, _) | :hold { 0 } else { 1 }
+  claim changing_calls() <= if command is :get(_) | :list(_, _) | :check | :hold { 0 } else { 1 }
 
   match command {
     :write(entries) => {
@@ -119,6 +120,7 @@ fn perform(edit cues: Store, command: Command) -> Reply {
     }
     :get(page) => :found(cues.get(page))
     :list(first, last) => :listed(cues.list(first, last))
+    :check => :checked(cues.check())
     :cut(max_bytes, entries) => {
       cues.cut(entries, max_bytes)
       :cut
@@ -146,6 +148,7 @@ fn Reply.text(self) -> Text {
     :found(:damaged) => "damaged"
     :found(:valid(record)) => "v{record.version} {record.entry}"
     :listed(listed) => "pages {counted(listed.map(item => listed_word(item)))}"
+    :checked(health) => "cues {health.cues} damaged {counted(health.damaged.map(page => "{page}"))}"
     :cut => "cut"
     :refused(word) => "error {word}"
   }
@@ -178,6 +181,7 @@ spec fn is_reply_to(command: Command, reply: Reply) -> Bool {
     :list(first, last_page) => last Store.list(_, from, to) returned listed
       and (from, to) == (first, last_page)
       and reply == :listed(listed)
+    :check => last Store.check returned health and reply == :checked(health)
     :cut(_, _) => reply is :cut
     :flip(_) | :hold | :rewind => reply is :ok
   }

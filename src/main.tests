@@ -145,6 +145,19 @@ test "list shows the cues and the damage in its range" with scenarios {
   })
 }
 
+test "check counts the cues and names the damaged pages" with scenarios {
+  with_driver(() => {
+    expect_session("stage none restored 0", [
+      ("check", "cues 0 damaged 0"),
+      ("write 40:L:1:0:0 2:M:3:4500:8000", "ok 2"),
+      ("check", "cues 2 damaged 0"),
+      ("flip 40", "ok"),
+      ("flip 7", "ok"),
+      ("check", "cues 1 damaged 2: 7 40"),
+    ])
+  })
+}
+
 test "a page's last version can be written, and then it's full" with scenarios {
   with_driver(() => {
     write_file("d/pages", "0000 999999998 L 001 00000 000000 AAB4C877\n")
@@ -236,6 +249,7 @@ const every_kind_of_line = [
   "flip 12\n",
   "write 12:L:1:0:0\n",
   "list 1 12\n",
+  "check\n",
   "cut 76 1:L:1:5:0\n",
 ].join("")
 

@@ -14,6 +14,7 @@ type Step =
   | cut(CutSize, Cues)
   | get(FewPages)
   | list(FewPages, FewPages)
+  | check
   | flip(FewPages)
   | hold
   | rewind
@@ -44,6 +45,7 @@ fn Step.line(self) -> Text {
     :cut(size, cues) => "cut {size} {cues.list().map(cue => cue.word()).join(" ")}"
     :get(page) => "get {page}"
     :list(first, last) => "list {first} {last}"
+    :check => "check"
     :flip(page) => "flip {page}"
     :hold => "hold"
     :rewind => "rewind"
@@ -145,6 +147,19 @@ fn Model.list(self, first: Int, last: Int) -> Text {
   if count == 0 { "pages 0" } else { "pages {count}:{words}" }
 }
 
+fn Model.check(self) -> Text {
+  var cues = 0, damaged = 0, words = ""
+  for page in 0..4 {
+    if @stored(page) is not none { cues += 1 }
+    if @is_damaged(page) {
+      damaged += 1
+      words.add(" {page}")
+    }
+  }
+
+  if damaged == 0 { "cues {cues} damaged 0" } else { "cues {cues} damaged {damaged}:{words}" }
+}
+
 // Returns none if the step's line is blank.
 fn Model.answer(edit self, step: Step) -> Text? {
   match step {
@@ -153,6 +168,7 @@ fn Model.answer(edit self, step: Step) -> Text? {
     :get(page) if @stored(page) is some(record) => return "v{record.version} {record.cue.word()}"
     :get(page) => return if @is_damaged(page) { "damaged" } else { "empty" }
     :list(first, last) => return @list(first, last)
+    :check => return @check()
     :flip(page) => @put(page, [255 - @slot(page)[0]])
     :hold => @held = @stage
     :rewind => @stage = @held

@@ -2,7 +2,7 @@
 // A call fails with an `io.Error` if a file can't be opened, read, written or synced.
 import io
 import system
-import ./cue { Batch, Entry, Page, Record, Slot }
+import ./cue { Batch, Entry, Page, Record, Slot, max_page }
 import ./layout { Stage }
 import ./rules
 
@@ -25,6 +25,9 @@ pub data Recovery { stage: Stage, restored: Size }
 
 // A page whose slot isn't empty.
 pub data Listed { page: Page, slot: Slot }
+
+// How many slots are valid, and which are damaged, in ascending order.
+pub data Health { cues: Size, damaged: List<Page> }
 
 // Creates the folder and its files if they're missing, and recovers.
 pub fn open(folder: Path) -> (Store, Recovery) {
@@ -91,6 +94,34 @@ pub fn Store.list(self, first: Page, last: Page) -> List<Listed> {
   }
 
   listed
+}
+
+// Looks at every page.
+pub fn Store.check(self) -> Health {
+  // R10: it counts the pages that `get` would show as cues, and names those it would call damaged.
+  claim never uses files except [files.read]
+  claim fails == (@needs_recovery or io.File.read_at failed _)
+  claim if @needs_recovery { fails NeedsRecovery }
+  claim every pages: List<u8> {
+    if succeeds and io.holds(@pages.name, pages) { is_health_of(result, pages, 10_000) }
+  }
+
+  if @needs_recovery { fail NeedsRecovery {} }
+
+  var health = Health { cues: 0, damaged: [] }
+  for page, slot in @read_slots(0, max_page) {
+    invariant every pages: List<u8> {
+      if io.holds(@pages.name, pages) { is_health_of(health, pages, page) }
+    }
+
+    match slot {
+      :empty => {}
+      :damaged => health.damaged.push(page)
+      :valid(_) => health.cues += 1
+    }
+  }
+
+  health
 }
 
 // Stores all of the entries durably, or fails with a `rules.Refusal` and changes nothing.
@@ -404,6 +435,12 @@ spec fn is_list_of(listed: [Listed], pages: [u8], first: Int, last: Int) -> Bool
     and every page in first..=last {
       layout.slot_in(pages, page) is :empty or any item in listed { item.page == page }
     }
+}
+
+// R10, of the pages below `end`.
+spec fn is_health_of(health: Health, pages: [u8], end: Int) -> Bool {
+  health.cues == range_list(0, end).count(page => layout.slot_in(pages, page) is :valid(_))
+    and health.damaged == range_list(0, end).filter(page => layout.slot_in(pages, page) is :damaged)
 }
 
 // Whether the batch that was planned is right for these entries and this file.

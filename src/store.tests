@@ -80,6 +80,17 @@ test "list says what get does of each page in its range, wherever the file ends"
   expect Fs.changes_tried == changes
 }
 
+test "check counts the cues and names the damage, and ignores bytes beyond the last page" {
+  store = store_with_odd_slots(214)
+  expect store.check() == Health { cues: 1, damaged: [2, 3, 4] }
+
+  store.flip(9999)
+  io.open_to_write("d/pages").write_at(430_000, "junk")
+  changes = Fs.changes_tried
+  expect store.check() == Health { cues: 1, damaged: [2, 3, 4, 9999] }
+  expect Fs.changes_tried == changes
+}
+
 test "recovery copies over empty, damaged and older slots, once, and leaves the stage alone" {
   batch: Batch = List.filled_by(5, page => light_record(page, 5, level: 99))
   Fs.write_file("d/stage", layout.encode_stage(batch))
@@ -118,6 +129,7 @@ test "after a write fails partway, the store does nothing until it's opened agai
   expect store.write([light(1), light(2)]) fails io.Error { .. }
   expect store.get(1) fails NeedsRecovery { .. }
   expect store.list(0, 9999) fails NeedsRecovery { .. }
+  expect store.check() fails NeedsRecovery { .. }
   expect store.write([light(3)]) fails NeedsRecovery { .. }
 
   reopened = open_store()
