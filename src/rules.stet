@@ -1,4 +1,4 @@
-// The store's two decisions, as pure functions: what recovery copies, and what a write stores.
+// The store's two decisions, as pure functions: what recovery copies, and what a batch stores.
 must not panic
 
 import ./cue { Batch, Entry, Record, Slot, Version, max_batch_size, max_version }
@@ -18,8 +18,11 @@ pub fn may_restore(slot: Slot, staged: Version) -> Bool {
   }
 }
 
+// A write's batch can't have a damaged page, and a repair's must.
+pub type Mode = write | repair
+
 // Failures 5 to 8, in the order in which they win.
-pub type Refusal = range | duplicate | damaged | full
+pub type Refusal = range | duplicate | damaged | intact | full
 
 // Whether the batch's size and all of its fields are in range.
 pub fn is_in_range(entries: [Entry]) -> Bool {
@@ -28,12 +31,12 @@ pub fn is_in_range(entries: [Entry]) -> Bool {
   1 <= entries.size <= max_batch_size and entries.all(entry => entry.is_in_range())
 }
 
-// Returns the records that a write stores. `slots[at]` is the slot of `entries[at]`'s page.
-pub fn plan(entries: [Entry], slots: [Slot]) -> Batch {
+// Returns the records to store. `slots[at]` is the slot of `entries[at]`'s page.
+pub fn plan(entries: [Entry], slots: [Slot], mode: Mode) -> Batch {
   require slots.size == entries.size
 
   // P2.
-  claim if first_refusal(entries, slots) is some(refusal) {
+  claim if first_refusal(entries, slots, mode) is some(refusal) {
     fails refusal
   } else {
     succeeds and is_plan_for(result, entries, slots)
@@ -51,7 +54,10 @@ pub fn plan(entries: [Entry], slots: [Slot]) -> Batch {
 
   if not is_in_range(entries) { fail Refusal.range }
   if has_duplicate(entries) { fail Refusal.duplicate }
-  if slots.any(slot => slot is :damaged) { fail Refusal.damaged }
+
+  has_damage = slots.any(slot => slot is :damaged)
+  if mode is :write and has_damage { fail Refusal.damaged }
+  if mode is :repair and not has_damage { fail Refusal.intact }
   if slots.any(slot => slot is :valid(held) and held.version == max_version) { fail Refusal.full }
 
   var records = List<Record>()
@@ -77,10 +83,11 @@ fn has_duplicate(entries: [Entry]) -> Bool {
 // The claims' terms. They take their numbers from SPEC.md, and not from the code that they judge.
 
 // The first of failures 5 to 8 that applies, if any does.
-pub spec fn first_refusal(entries: [Entry], slots: [Slot]) -> Refusal? {
+pub spec fn first_refusal(entries: [Entry], slots: [Slot], mode: Mode) -> Refusal? {
   if has_range_error(entries) { return :range }
   if repeats_a_page(entries) { return :duplicate }
-  if any slot in slots { slot is :damaged } { return :damaged }
+  if mode is :write and any slot in slots { slot is :damaged } { return :damaged }
+  if mode is :repair and every slot in slots { slot is not :damaged } { return :intact }
   if any slot in slots { version_in(slot) + 1 > 999_999_999 } { return :full }
   none
 }

@@ -8,20 +8,30 @@ test "recovery copies over an empty, damaged or older slot, and no other" {
 }
 
 test "a plan is in page order, and each record follows its own slot's version" {
-  expect plan([light(9), light(2), light(5)], [at_version(4), :empty, at_version(999_999_998)])
-    == [light_record(2, 1), light_record(5, 999_999_999), light_record(9, 5)]
+  expect plan(
+    [light(9), light(2), light(5)],
+    [at_version(4), :empty, at_version(999_999_998)],
+    :write,
+  ) == [light_record(2, 1), light_record(5, 999_999_999), light_record(9, 5)]
+}
+
+test "a repair starts a damaged page again at 1, and no other" {
+  expect plan([light(9), light(2), light(5)], [:damaged, at_version(4), :empty], :repair)
+    == [light_record(2, 5), light_record(5, 1), light_record(9, 1)]
 }
 
 test "the earliest failure wins, wherever it is in the batch" {
   slots: List<Slot> = [at_version(999_999_999), :damaged, :empty, :empty]
-  expect plan([light(0), light(1), light(1), light(2, 256)], slots) fails :range
-  expect plan([light(0), light(1), light(2), light(1)], slots) fails :duplicate
-  expect plan([light(0), light(1)], slots[..2]) fails :damaged
-  expect plan([light(0)], slots[..1]) fails :full
+  expect plan([light(0), light(1), light(1), light(2, 256)], slots, each(Mode.all)) fails :range
+  expect plan([light(0), light(1), light(2), light(1)], slots, each(Mode.all)) fails :duplicate
+  expect plan([light(0), light(1)], slots[..2], :write) fails :damaged
+  expect plan([light(0), light(1)], slots[..2], :repair) fails :full
+  expect plan([light(0)], slots[..1], :write) fails :full
+  expect plan([light(0)], slots[..1], :repair) fails :intact
 }
 
 fn plan_new_pages(count: Size) -> Batch {
-  plan(List.filled_by(count, at => light(9999 - at)), List.filled(count, Slot.empty))
+  plan(List.filled_by(count, at => light(9999 - at)), List.filled(count, Slot.empty), :write)
 }
 
 test "a batch has 1 to 64 entries" {

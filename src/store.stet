@@ -129,7 +129,7 @@ pub fn Store.write(edit self, entries: [Entry]) {
   // P2: unless the disk fails, it refuses exactly what the spec does, and plans from its own slots.
   claim every pages: List<u8> {
     if io.holds(@pages.name, pages) and not has_io_failed() and not old @needs_recovery {
-      if rules.first_refusal(entries, slots_of(entries, pages)) is some(refusal) {
+      if rules.first_refusal(entries, slots_of(entries, pages), :write) is some(refusal) {
         fails rules.Refusal(given) and given == refusal
       } else {
         succeeds and is_planned_from(entries, pages)
@@ -347,7 +347,7 @@ fn Store.plan(self, entries: [Entry]) -> Batch {
   claim if succeeds { io.File.read_at never failed }
   claim every pages: List<u8> {
     if io.holds(@pages.name, pages) and io.File.read_at never failed {
-      if rules.first_refusal(entries, slots_of(entries, pages)) is some(refusal) {
+      if rules.first_refusal(entries, slots_of(entries, pages), :write) is some(refusal) {
         fails rules.Refusal(given) and given == refusal
       } else {
         succeeds and rules.is_plan_for(result, entries, slots_of(entries, pages))
@@ -362,7 +362,7 @@ fn Store.plan(self, entries: [Entry]) -> Batch {
     if io.holds(@pages.name, pages) { slots == slots_of(entries, pages) }
   }
 
-  rules.plan(entries, slots)
+  rules.plan(entries, slots, :write)
 }
 
 fn Store.read_slot(self, page: Page) -> Slot {
