@@ -97,7 +97,7 @@ test "a write is killed at any point, and then the power fails at any point in r
 }
 
 // Returns the disk as a kill in `open` would leave it, or none if that makes too few changes.
-fn disk_after_killed_open(changes: Int) -> FakeDisk? {
+pub fn disk_after_killed_open(changes: Int) -> FakeDisk? {
   Disk.snapshot_at = changes
   _ = store.open("d")
   if Disk.has_snapshot() { Disk.at_snapshot() } else { none }
@@ -169,10 +169,10 @@ test "the first write outlasts a power cut, even if a run was killed as it made 
 }
 
 // What a failed sync does with the bytes that it should have saved.
-type FailedSync = loses_them | loses_new_space | shows_freed_blocks | saves_them
+pub type FailedSync = loses_them | loses_new_space | shows_freed_blocks | saves_them
 
 // Lets this many syncs through, and fails the next. Returns whether `work` got that far and failed.
-fn meets_failed_sync<E>(syncs: Int, kind: FailedSync, work: fn() fails E) -> Bool {
+pub fn meets_failed_sync<E>(syncs: Int, kind: FailedSync, work: fn() fails E) -> Bool {
   Disk.syncs_before_failure = syncs
   Disk.shows_freed_blocks = kind is :shows_freed_blocks
   Disk.false_sync_failures = if kind is :saves_them { 1 } else { 0 }

@@ -9,6 +9,10 @@ pub const record_size = 43
 const end_line_size = 13
 pub const max_stage_size = max_batch_size * record_size + end_line_size
 
+// R9. What a repair first writes over a damaged slot. Each of its bytes is one that no record and
+// no empty slot has, so it's safe whichever of them reach the disk.
+pub const blot: [u8; record_size] = ['#'; record_size]
+
 // What the file `stage` holds.
 pub type Stage = empty | bad | ok(Batch)
 

@@ -1,7 +1,7 @@
 // The store's two decisions, as pure functions: what recovery copies, and what a batch stores.
 must not panic
 
-import ./cue { Batch, Entry, Record, Slot, Version, max_batch_size, max_version }
+import ./cue { Batch, Entry, Page, Record, Slot, Version, max_batch_size, max_version }
 
 // Whether recovery copies a staged record of this version over the slot.
 pub fn may_restore(slot: Slot, staged: Version) -> Bool {
@@ -68,6 +68,19 @@ pub fn plan(entries: [Entry], slots: [Slot], mode: Mode) -> Batch {
 
   records.sort_by(record => record.entry.page)
   records
+}
+
+// Returns the pages that a repair blots out, in ascending order.
+pub fn damaged_pages(entries: [Entry], slots: [Slot]) -> List<Page> {
+  require slots.size == entries.size, is_in_range(entries)
+
+  var pages = List<Page>()
+  for at, entry in entries {
+    if slots[at] is :damaged { pages.push(entry.page) }
+  }
+
+  pages.sort()
+  pages
 }
 
 fn has_duplicate(entries: [Entry]) -> Bool {

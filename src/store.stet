@@ -4,20 +4,20 @@ import io
 import system
 import ./cue { Batch, Entry, Page, Record, Slot, max_page }
 import ./layout { Stage }
-import ./rules
+import ./rules { Mode }
 
 pub type Store {
   pages: io.File,
   stage: io.File,
 
-  // Set while the files may hold part of a batch, so it stays set if a write stops partway.
+  // Set while the files may hold part of a batch, so it stays set if one stops partway.
   needs_recovery: Bool = false,
 
   held: List<u8> = [],  // for the drills `hold` and `rewind`
 }
 
-// A write stopped partway, and the folder has to be opened again. Until then a read could show half
-// a scene, and a write would truncate the only whole copy of it.
+// A write or a repair stopped partway, and the folder has to be opened again. Until then a read
+// could show half a scene, and a write would truncate the only whole copy of it.
 pub type NeedsRecovery {}
 
 // What `open` found in the staging file, and how many records it copied from there.
@@ -28,6 +28,9 @@ pub data Listed { page: Page, slot: Slot }
 
 // How many slots are valid, and which are damaged, in ascending order.
 pub data Health { cues: Size, damaged: List<Page> }
+
+// The records to store, and those of their pages that are damaged, in ascending order.
+type Plan { batch: Batch, damaged: List<Page> }
 
 // Creates the folder and its files if they're missing, and recovers.
 pub fn open(folder: Path) -> (Store, Recovery) {
@@ -146,8 +149,8 @@ pub fn Store.write(edit self, entries: [Entry]) {
 
   claim before io.File.write_at(file, at, bytes) {
     not has_io_failed()
-      and last Store.plan returned batch
-      and is_next_write(old self, batch, file, at, bytes)
+      and last Store.plan returned plan
+      and is_next_write(old self, plan.batch, file, at, bytes)
   }
 
   claim before io.File.sync(file) { is_next_sync(old self, entries.size, file) }
@@ -164,7 +167,13 @@ pub fn Store.write(edit self, entries: [Entry]) {
   claim @needs_recovery == (old @needs_recovery or (fails and not is_untouched()))
   claim if old @needs_recovery { fails NeedsRecovery and is_untouched() }
 
-  @write_at_most(entries, system.no_limit)
+  @write_at_most(entries, :write, system.no_limit)
+  @needs_recovery = false
+}
+
+// As `write`, but for a batch with at least one damaged page, whose version starts again at 1.
+pub fn Store.repair(edit self, entries: [Entry]) {
+  @write_at_most(entries, :repair, system.no_limit)
   @needs_recovery = false
 }
 
@@ -178,7 +187,7 @@ pub fn Store.cut(edit self, entries: [Entry], max_bytes: Size) {
   claim if fails rules.Refusal(_) { is_untouched() and @needs_recovery == old @needs_recovery }
   claim if old @needs_recovery { @needs_recovery and is_untouched() }
 
-  @write_at_most(entries, max_bytes)
+  @write_at_most(entries, :write, max_bytes)
 }
 
 // A fault drill: inverts the first byte of the page's slot.
@@ -214,8 +223,8 @@ pub fn Store.rewind(self) {
   @replace_stage(@held)
 }
 
-// R6. `write` and `cut` share this, so that the drill tears the same code that a power cut would.
-fn Store.write_at_most(edit self, entries: [Entry], max_bytes: Size) {
+// R6 and R9. `cut` shares this, so that the drill tears the same code that a power cut would.
+fn Store.write_at_most(edit self, entries: [Entry], mode: Mode, max_bytes: Size) {
   // No slot is touched until the stage is synced, and every slot that's written is then synced.
   claim before Store.write_slot(_, _, _) {
     last io.File.sync(file) returned _ and identical(file, old @stage)
@@ -234,13 +243,15 @@ fn Store.write_at_most(edit self, entries: [Entry], max_bytes: Size) {
   }
 
   if @needs_recovery { fail NeedsRecovery {} }
-  batch = @plan(entries)
+  Plan { batch, damaged } = @plan(entries, mode)
   staged = layout.encode_stage(batch)
 
   @needs_recovery = true
-  @replace_stage(staged.first_items(max_bytes))
+  if mode is :repair { @blot_out(damaged, max_bytes) }
 
-  var bytes_left = max_bytes - staged.size
+  var bytes_left = max_bytes - damaged.size * layout.record_size
+  @replace_stage(staged.first_items(max(bytes_left, 0)))
+  bytes_left -= staged.size
   for at, record in batch {
     invariant not has_io_failed()
     invariant io.File.write_at.calls.size == 1 + at
@@ -249,6 +260,19 @@ fn Store.write_at_most(edit self, entries: [Entry], max_bytes: Size) {
     if bytes_left <= 0 { break }
     @write_slot(record, max_bytes: bytes_left)
     bytes_left -= layout.record_size
+  }
+
+  @pages.sync()
+}
+
+// R9. A record that's torn over a damaged slot could complete the old one, and recovery would keep
+// that in place of the staged version 1. So the old bytes must be gone from the disk before the
+// stage is whole, as from then on recovery may write the record too.
+fn Store.blot_out(self, damaged: [Page], max_bytes: Size) {
+  for at, page in damaged {
+    bytes_left = max_bytes - at * layout.record_size
+    if bytes_left <= 0 { break }
+    @pages.write_at(layout.slot_offset(page), layout.blot.first_items(bytes_left))
   }
 
   @pages.sync()
@@ -341,16 +365,16 @@ fn Store.recover(self) -> Recovery {
   Recovery { stage, restored }
 }
 
-fn Store.plan(self, entries: [Entry]) -> Batch {
+fn Store.plan(self, entries: [Entry], mode: Mode) -> Plan {
   // P2, of the slots that the file holds.
   claim never uses files except [files.read]
   claim if succeeds { io.File.read_at never failed }
   claim every pages: List<u8> {
     if io.holds(@pages.name, pages) and io.File.read_at never failed {
-      if rules.first_refusal(entries, slots_of(entries, pages), :write) is some(refusal) {
+      if rules.first_refusal(entries, slots_of(entries, pages), mode) is some(refusal) {
         fails rules.Refusal(given) and given == refusal
       } else {
-        succeeds and rules.is_plan_for(result, entries, slots_of(entries, pages))
+        succeeds and rules.is_plan_for(result.batch, entries, slots_of(entries, pages))
       }
     }
   }
@@ -362,7 +386,7 @@ fn Store.plan(self, entries: [Entry]) -> Batch {
     if io.holds(@pages.name, pages) { slots == slots_of(entries, pages) }
   }
 
-  rules.plan(entries, slots, :write)
+  Plan { batch: rules.plan(entries, slots, mode), damaged: rules.damaged_pages(entries, slots) }
 }
 
 fn Store.read_slot(self, page: Page) -> Slot {
@@ -445,7 +469,9 @@ spec fn is_health_of(health: Health, pages: [u8], end: Int) -> Bool {
 
 // Whether the batch that was planned is right for these entries and this file.
 spec fn is_planned_from(entries: [Entry], pages: [u8]) -> Bool {
-  every Store.plan returned batch { rules.is_plan_for(batch, entries, slots_of(entries, pages)) }
+  every Store.plan returned plan {
+    rules.is_plan_for(plan.batch, entries, slots_of(entries, pages))
+  }
 }
 
 spec fn is_untouched() -> Bool {

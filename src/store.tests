@@ -49,6 +49,10 @@ test "a refused batch changes nothing, and the other pages stay usable" {
   expect store.write([light(0), light(0)]) fails rules.Refusal.duplicate
   expect store.write([light(0), light(1)]) fails rules.Refusal.damaged
   expect store.write([light(0), light(2)]) fails rules.Refusal.full
+  expect store.repair([light(1), light(10_000)]) fails rules.Refusal.range
+  expect store.repair([light(1), light(1)]) fails rules.Refusal.duplicate
+  expect store.repair([light(0), light(2), light(3)]) fails rules.Refusal.intact
+  expect store.repair([light(1), light(2)]) fails rules.Refusal.full
   expect Fs.changes_tried == changes
 
   store.write([light(0)])
@@ -131,10 +135,41 @@ test "after a write fails partway, the store does nothing until it's opened agai
   expect store.list(0, 9999) fails NeedsRecovery { .. }
   expect store.check() fails NeedsRecovery { .. }
   expect store.write([light(3)]) fails NeedsRecovery { .. }
+  expect store.repair([light(3)]) fails NeedsRecovery { .. }
 
   reopened = open_store()
   expect (reopened.get(1) is :valid(_)) == (reopened.get(2) is :valid(_))
   expect reopen().restored == 0
+}
+
+test "a repair starts a damaged page again, even if the stage has a copy, and changes no other" {
+  var store = open_store()
+  for _ in 0..3 { store.write([light(0), light(1), light(3)]) }
+  for page in [1, 3] { store.flip(page) }
+  unnamed = copy file("pages")[43 * 3..]
+
+  store.repair([light(2, 9), light(1, 9), light(0, 9)])
+  batch: Batch = [light_record(0, 4, 9), light_record(1, 1, 9), light_record(2, 1, 9)]
+  expect file("stage") == layout.encode_stage(batch)
+  expect file("pages") == batch.flat_map(record => layout.encode_record(record)) + unnamed
+
+  store.write([light(1)])
+  expect store.get(1) == :valid(light_record(1, 2)) and store.get(3) == :damaged
+}
+
+test "after a repair fails partway, the store does nothing until it's opened again" {
+  var store = open_store()
+  store.flip(1)
+  Fs.failing_changes = [each(0..8)]
+  expect store.repair([light(1), light(2)]) fails io.Error { .. }
+  expect store.get(1) fails NeedsRecovery { .. }
+  expect store.list(0, 9999) fails NeedsRecovery { .. }
+  expect store.check() fails NeedsRecovery { .. }
+  expect store.write([light(3)]) fails NeedsRecovery { .. }
+  expect store.repair([light(1)]) fails NeedsRecovery { .. }
+
+  health = open_store().check()
+  expect health == Health { cues: 0, damaged: [1] } or health == Health { cues: 2, damaged: [] }
 }
 
 test "a cut writes just the first bytes of the stage and then of the slots" {

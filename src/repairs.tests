@@ -1,0 +1,178 @@
+// P5: whenever a repair is stopped, its batch is there wholly or not at all.
+import io
+import system { FakeDisk }
+import ./crashes { FailedSync, disk_after_killed_open, meets_failed_sync }
+import ./cue { Entry }
+import ./samples { light, light_record }
+import ./store { Listed, Store }
+
+with Fs, Disk, FileInfo, FileControl = FakeDisk.new()
+
+// Page 11's slot crosses a 512-byte sector, and page 95's a 4,096-byte block. Those two are damaged
+// at version 2, and page 0 is valid. Page 200 is empty, and beyond the end of the file.
+const old_pages: List<Int> = [0, 11, 95]
+const batch: List<Entry> = [light(95, 20), light(0, 20), light(200, 20), light(11, 20)]
+
+// The batch doesn't name these, and they share sectors with it.
+const valid_bystander = Listed { page: 10, slot: :valid(light_record(10)) }
+const damaged_bystander = Listed { page: 12, slot: :damaged }
+
+fn valid(page: Int, version: Int, level: Int) -> Listed {
+  Listed { page, slot: :valid(light_record(page, version, level)) }
+}
+
+fn scene(listed: List<Listed>) -> List<Listed> {
+  (listed + [valid_bystander, damaged_bystander]).sorted_by(item => item.page)
+}
+
+fn old_scene() -> List<Listed> { scene(old_pages.map(page => valid(page, 2, 10))) }
+
+fn damaged_scene() -> List<Listed> {
+  scene([valid(0, 2, 10), Listed { page: 11, slot: :damaged }, Listed { page: 95, slot: :damaged }])
+}
+
+fn new_scene() -> List<Listed> {
+  scene([valid(0, 3, 20), valid(11, 1, 20), valid(95, 1, 20), valid(200, 1, 20)])
+}
+
+fn open_store() -> Store { store.open("d").0 }
+
+// The old and new records share their first and last bytes, so either end of a torn record could
+// undo the damage there.
+type Damage = first_byte | last_byte
+
+// The stage is left with a copy of the damaged pages, or else with the valid bystander.
+fn store_with_damage(damage: Damage, is_staged: Bool = false) -> Store {
+  var cues = open_store()
+  if is_staged { cues.write([light(10)]) }
+  for _ in 0..2 { cues.write(old_pages.map(page => light(page, 10))) }
+  if not is_staged { cues.write([light(10)]) }
+
+  pages = io.open_to_write("d/pages")
+  for page in [11, 12, 95] {
+    pages.write_at(43 * page + if damage is :first_byte { 0 } else { 42 }, "X")
+  }
+
+  pages.sync()
+  cues
+}
+
+// Reopens the folder, checks that a second recovery restores nothing, and lists its pages.
+fn scene_after_recovery() -> List<Listed> {
+  listed = open_store().list(0, 300)
+  expect store.open("d").1.restored == 0
+  listed
+}
+
+// `junk_pages` are empty ones that the disk itself may have damaged.
+fn has_batch_after_recovery(junk_pages: [Int] = []) -> Bool {
+  listed =
+    scene_after_recovery().filter(item => not (item.slot is :damaged and junk_pages.has(item.page)))
+  expect listed == new_scene() or listed == damaged_scene()
+  listed == new_scene()
+}
+
+// Tries the batch, and returns whether it was acknowledged.
+fn repair_batch(edit cues: Store) -> Bool {
+  cues.repair(batch) catch io.Error(_) { return false }
+  true
+}
+
+// A repair makes 11 changes: 2 blots, a sync, a truncation, the stage, a sync, 4 slots and a sync.
+// A recovery makes fewer than 13.
+const changes_to_blot = 3
+const changes_to_stage = 5
+const changes_in_repair = 11
+const changes_in_recovery = 13
+
+test "the power fails at any point in a repair" {
+  var cues = store_with_damage(each(Damage.all))
+  changes = each(0..=changes_in_repair)
+  Disk.power_loss_after = changes
+  was_acknowledged = repair_batch(edit cues)
+  expect was_acknowledged == (changes == changes_in_repair)
+
+  Disk.restart(each(0..40))
+  has_batch = has_batch_after_recovery()
+  if changes < changes_to_stage { expect not has_batch }
+  if changes > changes_to_stage { expect has_batch }
+}
+
+// Returns the disk as a kill would leave it: what was written is readable, but may not be durable.
+fn disk_after_killed_repair(changes: Int, is_staged: Bool = false) -> FakeDisk {
+  var cues = store_with_damage(each(Damage.all), is_staged)
+  Disk.snapshot_at = changes
+  expect repair_batch(edit cues)
+  Disk.at_snapshot()
+}
+
+test "a repair is killed at any point, and then the power fails at any point in recovery" {
+  with Fs, Disk, FileInfo, FileControl = disk_after_killed_repair(each(0..changes_in_repair)) {
+    changes = each(0..=changes_in_recovery)
+    Disk.power_loss_after = changes
+    _ = store.open("d") catch io.Error(_) { expect changes < changes_in_recovery }
+    Disk.restart(each(0..8))
+    _ = has_batch_after_recovery()
+  }
+}
+
+test "a repair is killed at any point, and then so is recovery, and the next one finishes it" {
+  changes = each(0..changes_in_repair)
+  with Fs, Disk, FileInfo, FileControl = disk_after_killed_repair(changes) {
+    disk = disk_after_killed_open(each(0..changes_in_recovery)) else return
+    with Fs, Disk, FileInfo, FileControl = take disk {
+      expect has_batch_after_recovery() == (changes >= changes_to_stage)
+      Disk.restart(0)
+      expect has_batch_after_recovery() == (changes >= changes_to_stage)
+    }
+  }
+}
+
+test "a repair that's killed before it empties the stage leaves recovery its copy of the old cues" {
+  changes = each(0..changes_in_repair)
+  with Fs, Disk, FileInfo, FileControl = disk_after_killed_repair(changes, is_staged: true) {
+    expect scene_after_recovery()
+      == if changes <= changes_to_blot {
+        old_scene()
+      } else if changes < changes_to_stage {
+        damaged_scene()
+      } else {
+        new_scene()
+      }
+  }
+}
+
+test "a power cut in a repair never mixes its batch with the old cues that the stage held" {
+  var cues = store_with_damage(each(Damage.all), is_staged: true)
+  changes = each(0..=changes_in_repair)
+  Disk.power_loss_after = changes
+  _ = repair_batch(edit cues)
+  Disk.restart(each(0..20))
+  listed = scene_after_recovery()
+  expect [old_scene(), damaged_scene(), new_scene()].has(listed)
+  if changes > changes_to_stage { expect listed == new_scene() }
+}
+
+// A repair syncs `pages`, `stage` and `pages` again.
+const syncs_in_repair = 3
+
+test "any sync fails in a repair, and after a power cycle it's whole or can be sent again" {
+  var cues = store_with_damage(each(Damage.all))
+  syncs = each(0..=syncs_in_repair)
+  kind = each(FailedSync.all)
+  expect meets_failed_sync(syncs, kind, () => cues.repair(batch)) == (syncs < syncs_in_repair)
+
+  // As in a write, this kind of disk may show the old stage's bytes at the start of the block that
+  // `pages` has just gained for page 200.
+  junk_pages: List<Int> = if kind is :shows_freed_blocks and syncs == 2 { [190, 191] } else { [] }
+
+  Disk.restart(each(0..8))
+  if not has_batch_after_recovery(junk_pages) {
+    expect syncs < 2
+    var reopened = open_store()
+    reopened.repair(batch)
+  }
+
+  Disk.restart(0)
+  expect has_batch_after_recovery(junk_pages)
+}
