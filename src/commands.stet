@@ -8,6 +8,7 @@ pub type Command =
   | get(Page)
   | list(first: Page, last: Page)
   | check
+  | repair(List<Entry>)
   | cut(max_bytes: Size, entries: List<Entry>)
   | flip(Page)
   | hold
@@ -30,6 +31,7 @@ pub fn parse(line: [u8]) -> Command? {
     "get" => :get(parse_lone_page(operands))
     "list" => parse_list(operands)
     "check" if operands.is_empty() => :check
+    "repair" => :repair(parse_entries(operands))
     "cut" => parse_cut(operands)
     "flip" => :flip(parse_lone_page(operands))
     "hold" if operands.is_empty() => :hold

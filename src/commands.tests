@@ -60,3 +60,9 @@ test "check takes no words" {
   expect parse("check ") == :check
   expect parse(each("check 1", "check x", "check 0 9999")) fails :malformed
 }
+
+test "repair takes the entries that write does" {
+  expect parse("repair 2:L:1:5:0 1:L:1:0:0") == :repair([light(2, 5), light(1)])
+  expect parse("repair") fails :missing
+  expect parse(each("repair 7:damaged", "repair 1:L:1:256:0 x")) fails :malformed
+}

@@ -11,6 +11,7 @@ claim never uses files except [
   files.read,
   store.open,
   Store.write,
+  Store.repair,
   Store.cut,
   Store.flip,
   Store.rewind,
@@ -121,6 +122,10 @@ fn perform(edit cues: Store, command: Command) -> Reply {
     :get(page) => :found(cues.get(page))
     :list(first, last) => :listed(cues.list(first, last))
     :check => :checked(cues.check())
+    :repair(entries) => {
+      cues.repair(entries)
+      :written(entries.size)
+    }
     :cut(max_bytes, entries) => {
       cues.cut(entries, max_bytes)
       :cut
@@ -171,7 +176,7 @@ table stage_word(stage: Stage) -> Str {
 
 // The claims' terms.
 
-// A write is only acknowledged once the library has stored those entries, and a read shows what the
+// A batch is only acknowledged once the library has stored those entries, and a read shows what the
 // library found on those pages.
 spec fn is_reply_to(command: Command, reply: Reply) -> Bool {
   match command {
@@ -182,11 +187,18 @@ spec fn is_reply_to(command: Command, reply: Reply) -> Bool {
       and (from, to) == (first, last_page)
       and reply == :listed(listed)
     :check => last Store.check returned health and reply == :checked(health)
+    :repair(entries) => reply == :written(entries.size)
+      and last Store.repair(_, given) returned _
+      and given == entries
     :cut(_, _) => reply is :cut
     :flip(_) | :hold | :rewind => reply is :ok
   }
 }
 
 spec fn changing_calls() -> Int {
-  Store.write.calls.size + Store.cut.calls.size + Store.flip.calls.size + Store.rewind.calls.size
+  Store.write.calls.size
+    + Store.repair.calls.size
+    + Store.cut.calls.size
+    + Store.flip.calls.size
+    + Store.rewind.calls.size
 }

@@ -11,6 +11,7 @@ type Cues = one(Cue) | two(Cue, Cue) | three(Cue, Cue, Cue)
 
 type Step =
   | write(Cues)
+  | repair(Cues)
   | cut(CutSize, Cues)
   | get(FewPages)
   | list(FewPages, FewPages)
@@ -42,6 +43,7 @@ fn Cue.word(self) -> Text { "{@page}:{@letter()}:512:{@number()}:40" }
 fn Step.line(self) -> Text {
   match self {
     :write(cues) => "write {cues.list().map(cue => cue.word()).join(" ")}"
+    :repair(cues) => "repair {cues.list().map(cue => cue.word()).join(" ")}"
     :cut(size, cues) => "cut {size} {cues.list().map(cue => cue.word()).join(" ")}"
     :get(page) => "get {page}"
     :list(first, last) => "list {first} {last}"
@@ -110,20 +112,28 @@ fn Model.reopen(edit self) -> Text {
   "stage ok restored {behind.size}"
 }
 
-fn Model.write(edit self, cues: [Cue], budget: Int, done: Str) -> Text {
+fn Model.write(edit self, cues: [Cue], budget: Int, done: Str, is_repair: Bool = false) -> Text {
   if cues.any(cue => not cue.is_motor and cue.number() > 255) { return "error range" }
   if Set.of(cues.map(cue => cue.page)).size < cues.size { return "error duplicate" }
-  if cues.any(cue => @is_damaged(cue.page)) { return "error damaged" }
+  damaged = cues.map(cue => cue.page).filter(page => @is_damaged(page)).sorted()
+  if not is_repair and damaged.size > 0 { return "error damaged" }
+  if is_repair and damaged.size == 0 { return "error intact" }
+
+  var left = budget
+  for page in damaged {
+    @put(page, "#".repeat(min(left, 43)))
+    left = max(left - 43, 0)
+  }
 
   records =
     cues.sorted_by(cue => cue.page).map(cue => Stored { cue, version: @version(cue.page) + 1 })
   lines = records.map(record => record.line()).join("")
   stage = "{lines}END {bitwise_checksum(lines)}\n"
   @known_stages[stage] = records
-  @stage = stage.first_bytes(budget)
+  @stage = stage.first_bytes(left)
   for at, record in records {
     @known_records[record.line().into_bytes()] = record
-    @put(record.cue.page, record.line().first_bytes(max(budget - stage.size - 43 * at, 0)))
+    @put(record.cue.page, record.line().first_bytes(max(left - stage.size - 43 * at, 0)))
   }
 
   done
@@ -164,6 +174,7 @@ fn Model.check(self) -> Text {
 fn Model.answer(edit self, step: Step) -> Text? {
   match step {
     :write(cues) => return @write(cues.list(), 1000, "ok {cues.list().size}")
+    :repair(cues) => return @write(cues.list(), 1000, "ok {cues.list().size}", is_repair: true)
     :cut(size, cues) => return @write(cues.list(), size, "cut")
     :get(page) if @stored(page) is some(record) => return "v{record.version} {record.cue.word()}"
     :get(page) => return if @is_damaged(page) { "damaged" } else { "empty" }
