@@ -2,6 +2,7 @@
 must not panic
 
 import ./cue { Entry, Kind, Page, max_page }
+import ./rules { Mode }
 
 pub type Command =
   | write(List<Entry>)
@@ -9,7 +10,7 @@ pub type Command =
   | list(first: Page, last: Page)
   | check
   | repair(List<Entry>)
-  | cut(max_bytes: Size, entries: List<Entry>)
+  | cut(max_bytes: Size, entries: List<Entry>, mode: Mode)
   | flip(Page)
   | hold
   | rewind
@@ -53,7 +54,11 @@ fn parse_list(words: [[u8]]) -> Command {
 
 fn parse_cut(words: [[u8]]) -> Command {
   if words.size < 2 { fail Mistake.missing }
-  :cut(parse_number(words[0]), parse_entries(words[1..]))
+  is_repair = words[1] == "repair"
+
+  // The entries are read first, since `missing` wins over a malformed size.
+  entries = parse_entries(if is_repair { words[2..] } else { words[1..] })
+  :cut(parse_number(words[0]), entries, if is_repair { :repair } else { :write })
 }
 
 fn parse_lone_page(words: [[u8]]) -> Page {

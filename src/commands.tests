@@ -40,8 +40,8 @@ test "a number of any length is a number" {
 }
 
 test "the drills" {
-  expect parse("cut 076 1:L:1:0:0") == :cut(76, [light(1)])
-  expect parse("cut {"9".repeat(100)} 1:L:1:0:0") == :cut(1 << 56, [light(1)])
+  expect parse("cut 076 1:L:1:0:0") == :cut(76, [light(1)], :write)
+  expect parse("cut {"9".repeat(100)} 1:L:1:0:0") == :cut(1 << 56, [light(1)], :write)
   expect parse("flip 3") == :flip(3) and parse("hold") == :hold and parse("rewind ") == :rewind
   expect parse("flip 10000") fails :range
   expect parse(
@@ -65,4 +65,11 @@ test "repair takes the entries that write does" {
   expect parse("repair 2:L:1:5:0 1:L:1:0:0") == :repair([light(2, 5), light(1)])
   expect parse("repair") fails :missing
   expect parse(each("repair 7:damaged", "repair 1:L:1:256:0 x")) fails :malformed
+}
+
+test "a cut of a repair" {
+  expect parse("cut 9 repair 1:L:1:0:0") == :cut(9, [light(1)], :repair)
+  expect parse(each("cut 9 repair", "cut x repair", "cut repair")) fails :missing
+  words = each("x repair", "repair", "9 repair repair", "9 write", "9 1:L:1:0:0 repair")
+  expect parse("cut {words} 1:L:1:0:0") fails :malformed
 }

@@ -295,7 +295,7 @@ test "without a power cycle, a failed sync can leave a stale stage, to be copied
   expect open_store().get(0) == :valid(light_record(0, 1, old_level))
 }
 
-type Drill = cut_in_stage | cut_in_slot | flip | rewind
+type Drill = cut_in_stage | cut_in_slot | cut_in_blot | flip | rewind
 
 fn files() -> (List<u8>, List<u8>) { (io.read("d/pages"), io.read("d/stage")) }
 
@@ -303,10 +303,12 @@ test "what a drill writes outlasts a power cut" {
   var cues = store_with_old_scene()
   cues.hold()
   cues.write([light(bystander)])
+  cues.flip(2)
   found = files()
   match each(Drill.all) {
     :cut_in_stage => cues.cut([light(1)], 30)
     :cut_in_slot => cues.cut([light(1)], 56 + 30)
+    :cut_in_blot => cues.cut([light(2)], 30, :repair)
     :flip => cues.flip(1)
     :rewind => cues.rewind()
   }

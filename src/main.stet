@@ -126,8 +126,8 @@ fn perform(edit cues: Store, command: Command) -> Reply {
       cues.repair(entries)
       :written(entries.size)
     }
-    :cut(max_bytes, entries) => {
-      cues.cut(entries, max_bytes)
+    :cut(max_bytes, entries, mode) => {
+      cues.cut(entries, max_bytes, mode)
       :cut
     }
     :flip(page) => {
@@ -190,7 +190,7 @@ spec fn is_reply_to(command: Command, reply: Reply) -> Bool {
     :repair(entries) => reply == :written(entries.size)
       and last Store.repair(_, given) returned _
       and given == entries
-    :cut(_, _) => reply is :cut
+    :cut(_, _, _) => reply is :cut
     :flip(_) | :hold | :rewind => reply is :ok
   }
 }

@@ -246,6 +246,36 @@ test "a repair's failures win in order, and a damaged page is never full" with s
   })
 }
 
+test "a cut repair is refused as a repair is, or else stops the driver" with scenarios {
+  with_driver(() => {
+    write_file("d/pages", one_damaged_page)
+    expect_session(
+      "stage none restored 0",
+      [
+        ("cut 9 repair", "error missing"),
+        ("cut 9 repair 0:L:12:1:0", "error intact"),
+        ("cut 9 1:M:3:100:0", "error damaged"),
+        ("cut 0 repair 0:L:12:1:0 1:M:3:100:0", "cut"),
+      ],
+      exit_code: 3,
+    )
+    expect_session(
+      "stage none restored 0",
+      [
+        ("get 0", "v3 0:L:12:255:3000"),
+        ("get 1", "damaged"),
+        ("cut 100000 repair 0:L:12:1:0 1:M:3:100:0", "cut"),
+      ],
+      exit_code: 3,
+    )
+    expect_output(
+      "get 0\nget 1\nflip 2\ncheck\nrepair 2:L:7:40:0",
+      "stage ok restored 0\nv4 0:L:12:1:0\nv1 1:M:3:100:0\nok\ncues 2 damaged 1: 2\n"
+        + "error unfinished\n",
+    )
+  })
+}
+
 // This shows a loss that README.md warns of, so that its warning stays true.
 test "a stale stage from before a repair brings the old cue back over it" with scenarios {
   with_driver(() => {

@@ -3,9 +3,10 @@
 import server/scenarios { CommandResult, read_file_bytes, run_command }
 import ./main as driver
 
-type FewPages = Int where 0 <= it <= 3   // So that steps often meet on one page.
-type CutSize = Int where 0 <= it <= 280  // A write of three cues has 271 bytes.
-type LineSize = Int where 0 <= it <= 60  // A cut of three cues has up to 55 bytes before its LF.
+type FewPages = Int where 0 <= it <= 3      // So that steps often meet on one page.
+type CutSize = Int where 0 <= it <= 280     // A write of three cues has 271 bytes.
+type RepairSize = Int where 0 <= it <= 410  // Their repair has up to 400.
+type LineSize = Int where 0 <= it <= 65     // A cut of three cues has up to 62 bytes before its LF.
 type Cue { page: FewPages, is_motor: Bool, value: u8, is_too_bright: Bool }
 type Cues = one(Cue) | two(Cue, Cue) | three(Cue, Cue, Cue)
 
@@ -13,6 +14,7 @@ type Step =
   | write(Cues)
   | repair(Cues)
   | cut(CutSize, Cues)
+  | cut_repair(RepairSize, Cues)
   | get(FewPages)
   | list(FewPages, FewPages)
   | check
@@ -45,6 +47,7 @@ fn Step.line(self) -> Text {
     :write(cues) => "write {cues.list().map(cue => cue.word()).join(" ")}"
     :repair(cues) => "repair {cues.list().map(cue => cue.word()).join(" ")}"
     :cut(size, cues) => "cut {size} {cues.list().map(cue => cue.word()).join(" ")}"
+    :cut_repair(size, cues) => "cut {size} {Step.repair(cues).line()}"
     :get(page) => "get {page}"
     :list(first, last) => "list {first} {last}"
     :check => "check"
@@ -176,6 +179,7 @@ fn Model.answer(edit self, step: Step) -> Text? {
     :write(cues) => return @write(cues.list(), 1000, "ok {cues.list().size}")
     :repair(cues) => return @write(cues.list(), 1000, "ok {cues.list().size}", is_repair: true)
     :cut(size, cues) => return @write(cues.list(), size, "cut")
+    :cut_repair(size, cues) => return @write(cues.list(), size, "cut", is_repair: true)
     :get(page) if @stored(page) is some(record) => return "v{record.version} {record.cue.word()}"
     :get(page) => return if @is_damaged(page) { "damaged" } else { "empty" }
     :list(first, last) => return @list(first, last)

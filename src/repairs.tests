@@ -3,6 +3,7 @@ import io
 import system { FakeDisk }
 import ./crashes { FailedSync, disk_after_killed_open, meets_failed_sync }
 import ./cue { Entry }
+import ./layout
 import ./samples { light, light_record }
 import ./store { Listed, Store }
 
@@ -70,6 +71,37 @@ fn has_batch_after_recovery(junk_pages: [Int] = []) -> Bool {
     scene_after_recovery().filter(item => not (item.slot is :damaged and junk_pages.has(item.page)))
   expect listed == new_scene() or listed == damaged_scene()
   listed == new_scene()
+}
+
+// The batch takes 2 blots of 43 bytes, a stage of 185 and 4 slots.
+const bytes_to_stage = 271
+const bytes_in_repair = 443
+
+test "a repair torn at any byte is there exactly if its stage was whole, and can be sent again" {
+  max_bytes = each(0..=bytes_in_repair)
+  var cues = store_with_damage(each(Damage.all), is_staged: each(false, true))
+  cues.cut(batch, max_bytes, :repair)
+  has_batch = has_batch_after_recovery()
+  expect has_batch == (max_bytes >= bytes_to_stage)
+
+  if not has_batch {
+    var reopened = open_store()
+    reopened.repair(batch)
+    expect has_batch_after_recovery()
+  }
+}
+
+// The new record is the old one but for its version and checksum, so it can undo most damage.
+test "whichever byte is damaged, a torn repair never brings the old record back or empties it" {
+  var damaged = layout.encode_record(light_record(0, 2))
+  at = each(0..=43)
+  if at < 43 { damaged[at] = 0 } else { damaged = [1] }  // Or it's one byte away from empty.
+  Fs.write_file("d/pages", damaged)
+
+  max_bytes = each(0..=43 + 56 + 43)
+  var cues = open_store()
+  cues.cut([light(0)], max_bytes, :repair)
+  expect open_store().get(0) == if max_bytes < 43 + 56 { :damaged } else { :valid(light_record(0)) }
 }
 
 // Tries the batch, and returns whether it was acknowledged.

@@ -177,9 +177,9 @@ pub fn Store.repair(edit self, entries: [Entry]) {
   @needs_recovery = false
 }
 
-// A fault drill: acts as `write`, but stops after this many bytes, counted across both files.
-// Unless the batch is refused, the folder then has to be opened again.
-pub fn Store.cut(edit self, entries: [Entry], max_bytes: Size) {
+// A fault drill: acts as `write` or `repair`, but stops after this many bytes, counted across both
+// files. Unless the batch is refused, the folder then has to be opened again.
+pub fn Store.cut(edit self, entries: [Entry], max_bytes: Size, mode: Mode = :write) {
   claim if succeeds {
     are_writes_synced() and are_truncations_synced() and @needs_recovery
   }
@@ -187,7 +187,7 @@ pub fn Store.cut(edit self, entries: [Entry], max_bytes: Size) {
   claim if fails rules.Refusal(_) { is_untouched() and @needs_recovery == old @needs_recovery }
   claim if old @needs_recovery { @needs_recovery and is_untouched() }
 
-  @write_at_most(entries, :write, max_bytes)
+  @write_at_most(entries, mode, max_bytes)
 }
 
 // A fault drill: inverts the first byte of the page's slot.

@@ -183,6 +183,22 @@ test "a cut writes just the first bytes of the stage and then of the slots" {
   expect store.get(0) fails NeedsRecovery { .. }
 }
 
+test "a cut of a repair writes just the first bytes of the blots, the stage and then the slots" {
+  batch: Batch = [light_record(0), light_record(1)]
+  records = batch.flat_map(record => layout.encode_record(record))
+  max_bytes = each(0..275)
+  var store = open_store()
+  store.write([light(0), light(1)])
+  put_in_slot(0, "?".repeat(86))
+  store.cut([light(1), light(0)], max_bytes, :repair)
+
+  blotted = "#".repeat(min(max_bytes, 86)).pad_end(86, '?')
+  written = records.first_items(max(max_bytes - 86 - 99, 0))
+  expect file("stage") == layout.encode_stage(batch).first_items(max(max_bytes - 86, 0))
+  expect file("pages") == concat([written, blotted.bytes[written.size..]])
+  expect store.check() fails NeedsRecovery { .. }
+}
+
 test "a cut doesn't extend the file for a slot that it never reaches" {
   var store = open_store()
   store.cut([light(0), light(9)], 99 + 43)
