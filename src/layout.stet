@@ -136,6 +136,14 @@ pub proof fn a_stage_cut_short_is_not_ok(batch: Batch, bytes: [u8]) {
   }
 }
 
+// R9. If a blot is torn over a slot, or a record over a blot, the slot is left with all of its
+// other bytes or with a `#`. So the tear can't make it empty, or bring an old record back.
+pub proof fn a_slot_with_any_of_a_blot_is_damaged(page: Page, bytes: [u8]) {
+  require bytes.has('#')
+
+  claim decode_slot(page, bytes) is :damaged
+}
+
 // The claims' terms. They take their numbers from SPEC.md, and not from the code that they judge.
 
 // R1.

@@ -74,8 +74,15 @@ pub fn plan(entries: [Entry], slots: [Slot], mode: Mode) -> Batch {
 pub fn damaged_pages(entries: [Entry], slots: [Slot]) -> List<Page> {
   require slots.size == entries.size, is_in_range(entries)
 
+  claim is_damage_in(result, entries, slots)
+  claim result.size == slots.count(slot => slot is :damaged)
+
   var pages = List<Page>()
   for at, entry in entries {
+    invariant every done in 0..at {
+      if slots[done] is :damaged { pages.has(entries[done].page) }
+    }
+
     if slots[at] is :damaged { pages.push(entry.page) }
   }
 
@@ -114,6 +121,18 @@ pub spec fn is_plan_for(records: [Record], entries: [Entry], slots: [Slot]) -> B
       }
     })
     and every at in 1..records.size { records[at - 1].entry.page < records[at].entry.page }
+}
+
+// R9. The pages are in order, and are just those of the entries whose slots are damaged.
+pub spec fn is_damage_in(pages: [Page], entries: [Entry], slots: [Slot]) -> Bool {
+  entries.size == slots.size
+    and (every at in 1..pages.size { pages[at - 1] <= pages[at] })
+    and (every at, entry in entries {
+      if slots[at] is :damaged { pages.has(entry.page) }
+    })
+    and every page in pages {
+      any at, entry in entries { entry.page == page and slots[at] is :damaged }
+    }
 }
 
 spec fn has_range_error(entries: [Entry]) -> Bool {

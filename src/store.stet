@@ -150,10 +150,10 @@ pub fn Store.write(edit self, entries: [Entry]) {
   claim before io.File.write_at(file, at, bytes) {
     not has_io_failed()
       and last Store.plan returned plan
-      and is_next_write(old self, plan.batch, file, at, bytes)
+      and is_next_write(old self, plan.batch, 0, file, at, bytes)
   }
 
-  claim before io.File.sync(file) { is_next_sync(old self, entries.size, file) }
+  claim before io.File.sync(file) { is_next_sync(old self, entries.size, 0, file) }
 
   // It only succeeds once it has taken every step, and a refusal takes none.
   claim if succeeds { io.File.sync.calls.size == 2 and not has_io_failed() }
@@ -173,6 +173,62 @@ pub fn Store.write(edit self, entries: [Entry]) {
 
 // As `write`, but for a batch with at least one damaged page, whose version starts again at 1.
 pub fn Store.repair(edit self, entries: [Entry]) {
+  // P2, as for a write.
+  claim every pages: List<u8> {
+    if io.holds(@pages.name, pages) and not has_io_failed() and not old @needs_recovery {
+      if rules.first_refusal(entries, slots_of(entries, pages), :repair) is some(refusal) {
+        fails rules.Refusal(given) and given == refusal
+      } else {
+        succeeds and is_planned_from(entries, pages)
+      }
+    }
+  }
+
+  // R9: once it has read the slots, it blots out the damaged ones and syncs them, and only then
+  // takes the steps of R6.
+  claim never uses files except [io.File.read_at, io.File.resize, io.File.write_at, io.File.sync]
+  claim before io.File.read_at(_, _, _) { is_untouched() }
+  claim before io.File.resize(file, size) {
+    io.File.sync.calls.size == 1
+      and io.File.resize never called
+      and not has_io_failed()
+      and identical(file, old @stage)
+      and size == 0
+  }
+
+  claim before io.File.write_at(file, at, bytes) {
+    not has_io_failed()
+      and last Store.plan returned plan
+      and if io.File.write_at.calls.size < plan.damaged.size {
+        is_next_blot(old self, plan.damaged, file, at, bytes)
+      } else {
+        is_next_write(old self, plan.batch, plan.damaged.size, file, at, bytes)
+      }
+  }
+
+  claim before io.File.sync(file) {
+    last Store.plan returned plan
+      and if io.File.sync never called {
+        identical(file, old @pages) and io.File.write_at.calls.size == plan.damaged.size > 0
+      } else {
+        is_next_sync(old self, entries.size, plan.damaged.size, file)
+      }
+  }
+
+  // It only succeeds once it has taken every step, and a refusal takes none.
+  claim if succeeds { io.File.sync.calls.size == 3 and not has_io_failed() }
+  claim if fails rules.Refusal(_) { is_untouched() }
+
+  // The harm (P6): whatever it writes to `pages` lies inside the slot of a page that it names.
+  claim before io.File.write_at(file, at, bytes) {
+    identical(file, old @stage)
+      or (bytes.size == 43 and any entry in entries { at == 43 * entry.page })
+  }
+
+  // As with a write, nothing follows a repair that stopped partway.
+  claim @needs_recovery == (old @needs_recovery or (fails and not is_untouched()))
+  claim if old @needs_recovery { fails NeedsRecovery and is_untouched() }
+
   @write_at_most(entries, :repair, system.no_limit)
   @needs_recovery = false
 }
@@ -249,13 +305,14 @@ fn Store.write_at_most(edit self, entries: [Entry], mode: Mode, max_bytes: Size)
   @needs_recovery = true
   if mode is :repair { @blot_out(damaged, max_bytes) }
 
+  spec blots = io.File.write_at.calls.size
   var bytes_left = max_bytes - damaged.size * layout.record_size
   @replace_stage(staged.first_items(max(bytes_left, 0)))
   bytes_left -= staged.size
   for at, record in batch {
     invariant not has_io_failed()
-    invariant io.File.write_at.calls.size == 1 + at
-      and bytes_left == max_bytes - staged.size - 43 * at
+    invariant io.File.write_at.calls.size == blots + 1 + at
+      and bytes_left == max_bytes - 43 * damaged.size - staged.size - 43 * at
 
     if bytes_left <= 0 { break }
     @write_slot(record, max_bytes: bytes_left)
@@ -270,6 +327,8 @@ fn Store.write_at_most(edit self, entries: [Entry], mode: Mode, max_bytes: Size)
 // stage is whole, as from then on recovery may write the record too.
 fn Store.blot_out(self, damaged: [Page], max_bytes: Size) {
   for at, page in damaged {
+    invariant io.File.write_at.calls.size == at and not has_io_failed()
+
     bytes_left = max_bytes - at * layout.record_size
     if bytes_left <= 0 { break }
     @pages.write_at(layout.slot_offset(page), layout.blot.first_items(bytes_left))
@@ -368,13 +427,17 @@ fn Store.recover(self) -> Recovery {
 fn Store.plan(self, entries: [Entry], mode: Mode) -> Plan {
   // P2, of the slots that the file holds.
   claim never uses files except [files.read]
+  claim if succeeds {
+    result.damaged.is_empty() == (mode is :write) and result.damaged.size <= 64
+  }
+
   claim if succeeds { io.File.read_at never failed }
   claim every pages: List<u8> {
     if io.holds(@pages.name, pages) and io.File.read_at never failed {
       if rules.first_refusal(entries, slots_of(entries, pages), mode) is some(refusal) {
         fails rules.Refusal(given) and given == refusal
       } else {
-        succeeds and rules.is_plan_for(result.batch, entries, slots_of(entries, pages))
+        succeeds and is_plan_for(result, entries, pages)
       }
     }
   }
@@ -467,11 +530,14 @@ spec fn is_health_of(health: Health, pages: [u8], end: Int) -> Bool {
     and health.damaged == range_list(0, end).filter(page => layout.slot_in(pages, page) is :damaged)
 }
 
-// Whether the batch that was planned is right for these entries and this file.
+// Whether the plan that was made is right for these entries and this file.
 spec fn is_planned_from(entries: [Entry], pages: [u8]) -> Bool {
-  every Store.plan returned plan {
-    rules.is_plan_for(plan.batch, entries, slots_of(entries, pages))
-  }
+  every Store.plan returned plan { is_plan_for(plan, entries, pages) }
+}
+
+spec fn is_plan_for(plan: Plan, entries: [Entry], pages: [u8]) -> Bool {
+  rules.is_plan_for(plan.batch, entries, slots_of(entries, pages))
+    and rules.is_damage_in(plan.damaged, entries, slots_of(entries, pages))
 }
 
 spec fn is_untouched() -> Bool {
@@ -497,10 +563,26 @@ spec fn is_synced(file: io.File) -> Bool {
   any io.File.sync(synced) returned _ { identical(synced, file) }
 }
 
-// R6. The first write puts the whole batch in the emptied stage. Once that's synced, each of the
-// others puts the batch's next record in its slot, so the stage is left alone from then on.
-spec fn is_next_write(store: Store, batch: [Record], file: io.File, at: Int, bytes: [u8]) -> Bool {
-  next = io.File.write_at.calls.size - 1
+// R9. Each of a repair's first writes blots out the whole of the next damaged slot.
+spec fn is_next_blot(store: Store, damaged: [Page], file: io.File, at: Int, bytes: [u8]) -> Bool {
+  identical(file, store.pages)
+    and at == 43 * damaged[io.File.write_at.calls.size]
+    and bytes.size == 43
+    and every byte in bytes { byte == '#' }
+}
+
+// R6. After any blots, the first write puts the whole batch in the emptied stage. Once that's
+// synced, each of the others puts the batch's next record in its slot, so the stage is left alone
+// from then on.
+spec fn is_next_write(
+  store: Store,
+  batch: [Record],
+  blots: Int,
+  file: io.File,
+  at: Int,
+  bytes: [u8],
+) -> Bool {
+  next = io.File.write_at.calls.size - blots - 1
   if next < 0 {
     io.File.resize returned _
       and identical(file, store.stage)
@@ -508,18 +590,24 @@ spec fn is_next_write(store: Store, batch: [Record], file: io.File, at: Int, byt
       and bytes == layout.stage_bytes(batch)
   } else {
     io.File.sync returned _
+      and syncs_since(blots) > 0
       and next < batch.size
       and is_slot_write(store, batch[next], file, at, bytes)
   }
 }
 
 // R6. `stage` is synced straight after it's written, and `pages` after the last slot.
-spec fn is_next_sync(store: Store, batch_size: Int, file: io.File) -> Bool {
-  if io.File.sync never called {
-    identical(file, store.stage) and io.File.write_at.calls.size == 1
+spec fn is_next_sync(store: Store, batch_size: Int, blots: Int, file: io.File) -> Bool {
+  if syncs_since(blots) == 0 {
+    identical(file, store.stage) and io.File.write_at.calls.size == blots + 1
   } else {
-    identical(file, store.pages) and io.File.write_at.calls.size == 1 + batch_size
+    identical(file, store.pages) and io.File.write_at.calls.size == blots + 1 + batch_size
   }
+}
+
+// The count of syncs, leaving out that of the blots, if there are any.
+spec fn syncs_since(blots: Int) -> Int {
+  io.File.sync.calls.size - if blots > 0 { 1 } else { 0 }
 }
 
 // R7. The staged records that recovery has to copy, if it finds these bytes in `pages`.
