@@ -1,5 +1,5 @@
 #!/usr/bin/env python3
-"""Kills the built program, $PROGRAM, in a stream of writes, and checks P3 and P4 each time."""
+"""Kills the built program, $PROGRAM, in streams of writes and repairs, and checks P3 to P5."""
 import os
 import random
 import subprocess
@@ -25,25 +25,68 @@ def scene(version):
     return [f"v{version} {entry(page, version)}" if version else "empty" for page in PAGES]
 
 
-version = 0
-for _ in range(40):
+def run_until_killed(lines):
+    """Returns how many batches were acknowledged."""
     # With files for both streams, nothing makes the driver wait, so it has to flush by itself.
     with open("writes", "w") as writes:
-        for next_version in range(version + 1, version + 301):
-            print("write", *(entry(page, next_version) for page in PAGES), file=writes)
+        for words in lines:
+            print(*words, file=writes)
     with open("writes") as writes, open("answers", "w") as answers:
         driver = subprocess.Popen(DRIVER, stdin=writes, stdout=answers)
         time.sleep(random.uniform(0, 0.03))
         driver.kill()
         driver.wait()
     with open("answers") as answers:
-        version += answers.read().count("ok 64\n")
+        return answers.read().count("ok 64\n")
+
+
+version = 0
+for _ in range(40):
+    version += run_until_killed(
+        ["write", *(entry(page, next_version) for page in PAGES)]
+        for next_version in range(version + 1, version + 301)
+    )
 
     # Only the batch that was interrupted may be there without an answer.
     _, found = reopen()
     if found == scene(version + 1):
         version += 1
     assert found == scene(version), f"expected version {version}, but got {found}"
+
+    greeting, again = reopen()
+    assert greeting.endswith(" restored 0") and again == found, greeting
+
+
+def repairs(first_version):
+    """Damages page 0 again and again, and each time sends the whole scene with new values."""
+    for next_version in range(first_version, first_version + 300):
+        yield ["flip", 0]
+        yield ["repair", *(entry(page, next_version) for page in PAGES)]
+
+
+def repaired_scene(version):
+    return [f"v1 {entry(0, version)}"] + scene(version)[1:]
+
+
+for _ in range(40):
+    # A whole write leaves page 0 above version 1, where a torn repair could bring it back.
+    _, found = reopen()
+    for command in ["repair"] * (found[0] == "damaged") + ["write"] * 2:
+        version += 1
+        line = " ".join([command, *(entry(page, version) for page in PAGES)])
+        subprocess.run(DRIVER, input=line + "\n", text=True, capture_output=True, check=True)
+    _, before = reopen()
+
+    acknowledged = run_until_killed(repairs(version + 1))
+    version += acknowledged
+    last = repaired_scene(version) if acknowledged else before
+
+    # If the next batch isn't there, page 0 was either restored from the stage or left damaged.
+    _, found = reopen()
+    if found == repaired_scene(version + 1):
+        version += 1
+    else:
+        assert found in (last, ["damaged"] + last[1:]), f"expected {last}, but got {found}"
 
     greeting, again = reopen()
     assert greeting.endswith(" restored 0") and again == found, greeting

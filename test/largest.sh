@@ -56,3 +56,37 @@ for size in 4095 4096 4097 12288 65535 65536 65537 5000000; do
   cat in | "$PROGRAM" d | cmp expected -
 done
 diff -r before d
+
+# List and check all of the pages, and then again once every one of them is damaged.
+seq 0 9999 | sed 's/$/:M:512:65535:999999/' > cues
+printf '%s\n' list check > in
+printf '%s\n' "stage ok restored 0" "pages 10000: $(paste -s -d ' ' cues)" \
+  "cues 10000 damaged 0" > expected
+expect_run 0
+
+tr M X < before/pages > d/pages
+: > d/stage
+printf '%s\n' "stage none restored 0" \
+  "pages 10000: $(seq 0 9999 | sed 's/$/:damaged/' | paste -s -d ' ' -)" \
+  "cues 0 damaged 10000: $(seq 0 9999 | paste -s -d ' ' -)" > expected
+expect_run 0
+
+# Repair them all. The last full batch is cut one byte after its 64 blots and its stage.
+{
+  echo "repair $(entries 0 64)"
+  echo "repair $(entries 0 299999)"
+  echo "repair $(entries 9984 9999)"
+  for first in $(seq 64 64 9920); do echo "repair $(entries "$first" $((first + 63)))"; done
+  echo "cut 5518 repair $(entries 0 63)"
+} > in
+{
+  printf '%s\n' "stage none restored 0" "error range" "error range" "ok 16"
+  yes "ok 64" | head -n 155
+  echo cut
+} > expected
+expect_run 3
+
+echo check > in
+printf '%s\n' "stage ok restored 64" "cues 10000 damaged 0" > expected
+expect_run 0
+cmp before/pages d/pages
