@@ -19,6 +19,41 @@ commands and the file formats, and NOTES.md has the rules that must always hold.
 End every command with an LF, even the last one in a file. Without it the command may have been cut
 short, so the driver doesn't run it, and answers `error unfinished`.
 
+## Finding damage and putting it right
+Whenever the cues have changed and `check` finds no damage, keep a `list` of them, best on another
+disk. This goes on from the folder above:
+
+    $ echo check | tmp/main tmp/show
+    stage ok restored 0
+    cues 2 damaged 0
+    $ echo list | tmp/main tmp/show | tail -n 1 > tmp/cues
+    $ cat tmp/cues
+    pages 2: 2:M:3:4500:8000 7:L:12:9:0
+
+Before a show, run `check`. Here the drill `flip` stands in for a bad byte:
+
+    $ printf 'flip 2\ncheck\n' | tmp/main tmp/show
+    stage ok restored 0
+    ok
+    cues 1 damaged 1: 2
+
+Each cue in the list is an entry, so pick out those of the damaged pages and give them to `repair`:
+
+    $ echo repair $(tr ' ' '\n' < tmp/cues | grep '^2:[LM]:') | tmp/main tmp/show
+    stage ok restored 0
+    ok 1
+    $ printf 'check\nget 2\n' | tmp/main tmp/show
+    stage ok restored 0
+    cues 2 damaged 0
+    v1 2:M:3:4500:8000
+
+A repair takes up to 64 entries, and at least one of their pages has to be damaged. The others may
+be valid or empty, so you can send a whole scene again. A damaged page starts again at version 1.
+If a repair is interrupted, run `check`, and send it again if its pages are still damaged.
+
+A slot that has been wiped to zeros is empty and not damaged, so compare the count of cues with your
+list's too. Use `write` to put such a cue back.
+
 ## Using the library
 The library is src/store.stet. This program, saved in src/, prints `v1 7:L:12:255:3000`:
 
@@ -31,9 +66,13 @@ The library is src/store.stet. This program, saved in src/, prints `v1 7:L:12:25
       if cues.get(7) is :valid(record) { Console.print("v{record.version} {record.entry}") }
     }
 
-A refused batch fails with a `rules.Refusal`, and a disk failure with an `io.Error`. After a write
-has stopped partway, `get` and `write` fail with `NeedsRecovery` until you open the folder again.
-Before you do that after an `io.Error`, see the first limit below.
+`cues.list(0, 9999)` gives each page that isn't empty with its slot, `cues.check()` gives the count
+of cues and the damaged pages, and `cues.repair(entries)` is called as `write` is.
+
+A refused batch or a backward range fails with a `rules.Refusal`, and a disk failure with an
+`io.Error`. After a write or a repair has stopped partway, `get`, `list`, `check`, `write` and
+`repair` fail with `NeedsRecovery` until you open the folder again. Before you do that after an
+`io.Error`, see the first limit below.
 
 ## Limits
 ### After `storage`, power the controller off and on
@@ -52,9 +91,12 @@ and no write that was answered `ok` is lost. Use `get` to see whether the batch 
 If `storage` comes back, do the same again. Once the folder has been opened, it's too late to rely
 on a power cycle: do one anyway, then check the cues, and send again any that are wrong.
 
+All of this goes for a repair too. And even with the power cycle, some disks leave junk in the space
+that `pages` had just gained, so empty pages near the batch may read as `damaged`.
+
 This was checked on a simulated disk, and not on a real one that was failing.
 
-### An old stage can bring an old cue back over damage
+### An old stage can bring an old cue back over damage or a repair
 A damaged page's version can't be trusted, so recovery repairs it from `stage` without knowing which
 was newer. The page then shows an older cue with no warning, and its next write gets a version
 number that has been used before. It takes all of these together:
@@ -66,8 +108,15 @@ number that has been used before. It takes all of these together:
 3. The folder is opened before another write has replaced `stage`.
 
 For example, write page 1, `hold`, write it again, `rewind`, `flip 1` and reopen. Page 1 is back at
-its version 1, and the next write makes a second version 2. So if `stage` may be old and the driver
-starts with `restored` above 0, check the cues.
+its version 1, and the next write makes a second version 2.
+
+A stale stage from before a repair doesn't need the second of those. The repaired page started again
+at version 1, so recovery takes the old cue for the newer one whenever its version is higher, and
+copies it over the repair and any writes since. For example, write page 1 twice, `hold`, `flip 1`,
+repair it, `rewind` and reopen. Page 1 is back at its old version 2.
+
+So if `stage` may be old and the driver starts with `restored` above 0, compare a `list` with the
+one that you kept. `check` won't show it, as the old cue is valid.
 
 ## What's proved
 - **The formats (R1 to R4).** Records and stages are written as exactly the spec's bytes. A slot is
@@ -75,28 +124,37 @@ starts with `restored` above 0, check the cues.
   stage is `ok` exactly when it holds a whole batch, and one that's cut short never is, whatever its
   checksum.
 - **P1.** The restore decision allows a copy exactly when the slot is empty, damaged or of a lower
-  version, so it never takes a page's version back.
+  version, so it never lowers a valid slot's version number.
 - **P2 and R5.** Unless the disk has failed, a write is refused exactly when one of `range`,
   `duplicate`, `damaged` and `full` applies to its entries and their own slots in the file, and it
   names the first. A refusal changes neither file. Otherwise the write succeeds, and each entry gets
-  one record, a version above its slot's.
+  one record, a version above its slot's. The same holds of a repair, with `intact` in place of
+  `damaged`. A damaged or empty slot's record gets version 1, and no other does (P6).
 - **A write (R6)** empties `stage`, writes the whole batch there and syncs it, writes each record to
   its own slot in ascending order, and syncs `pages`. It changes the files in no other way, and only
-  succeeds if all of that did. If it stops partway, that store refuses every `get` and `write`.
+  succeeds if all of that did. If it stops partway, that store refuses every `get`, `list`,
+  `check`, `write` and `repair`.
+- **A repair (R9)** first blots out just the damaged slots that it names, and syncs `pages`. All
+  that's said of a write then holds of it. It writes to no slot that it doesn't name (P6). A slot
+  that holds any byte of a blot is damaged.
 - **Recovery (R7)** syncs an `ok` stage, then copies exactly the records that P1 allows, each once
   and to its own slot, and counts them. It writes nothing else, never alters `stage`, and only
   succeeds once it has synced `pages`. Only the disk can make it fail, and `open` always runs it.
 - **`get` (R8)** gives what the page's own slot holds, whatever the others do, and changes nothing.
+- **`list` and `check` (R10)** find in each slot just what `get` would, and change nothing. `list`
+  gives each page in its range that isn't empty, once and in order. `check` counts the valid ones
+  among all 10,000, and names the damaged ones in order.
 - **The drills** `cut`, `flip` and `rewind` sync what they write. `flip` writes only its slot's
   first byte, `rewind` only to `stage`, and `hold` nothing.
 - **The driver** changes the files only through the library, and not for a blank or refused line.
-  It only acknowledges a write once the library has stored the entries that were parsed. A line that
-  it has found to lack its LF is never run, and is refused as `unfinished` unless it's only spaces.
+  It only acknowledges a write or a repair once the library has stored the entries that were parsed.
+  A line that it has found to lack its LF is never run, and is refused as `unfinished` unless it's
+  only spaces.
 - No bytes can cause a panic in the code that parses commands, slots and stages.
 
 ## Where the proofs stop
 - They're about the file calls that one operation makes. That a write reads back, and that a sync
-  makes it outlast a power cut, is up to the disk. So P3 and P4 are only tested.
+  makes it outlast a power cut, is up to the disk. So P3 to P5 are only tested.
 - What they say of a file's contents assumes that nothing else changes it during the operation.
 - They take `pages` and `stage` to be two files. `open` checks that, and the check is only tested.
 - The checksum is proved to be the standard library's CRC-32. That this is R2's is only tested.
@@ -107,6 +165,10 @@ starts with `restored` above 0, check the cues.
 - **P3 and P4.** On a simulated disk, a 13-page batch is torn at every byte, and meets a kill or a
   power cut at each file operation, including those of recovery. Each call of one recovery is also
   made to fail in turn. The built driver is killed at random.
+- **P5.** A repair of damaged, valid and empty pages is torn at every byte, and meets a kill or a
+  power cut at each file operation, including those of recovery. It's tried with and without a copy
+  of the damaged pages in the stage, and each of its syncs is made to fail. A one-page repair is
+  torn at every byte with the damage at every byte. The built driver is killed at random.
 - **A power cycle after a failed sync.** Each sync of a write, of recovery and of making the folder
   is made to fail in turn. After a power cycle the batch is whole or absent, and earlier and later
   writes outlast a further power cut.
@@ -118,4 +180,4 @@ starts with `restored` above 0, check the cues.
   against a plain model of the spec. So are which drill a command runs, where `cut` stops, and the
   bytes that the drills write.
 - Links out of the folder, input that can't be read and output that's lost, on the built driver.
-- Size: all 10,000 pages, full batches, and lines of several megabytes.
+- Size: all 10,000 pages, valid or damaged, full batches, and lines of several megabytes.
