@@ -12,8 +12,8 @@
 6. A damaged page is never shown as a cue, and doesn't stop the other pages from working.
 7. Wherever the input is cut off, the two files end up exactly as if only its whole lines had been
    sent.
-8. A repair changes only the pages that it names. If it's interrupted, it may change the bytes of a
-   damaged slot, but only to others that read as `damaged`.
+8. A repair changes only the pages that it names. One that's interrupted before its batch is staged
+   may change the bytes of a damaged slot, but only to others that read as `damaged`.
 9. `check` and `list` say of each page just what `get` would, and change neither file.
 
 Rules 1, 2, 3 and 5 have two limits, which README.md explains:
