@@ -1,27 +1,40 @@
 # Notes
 
+## Open question
+Should an erased page's version start again at 1? The ticket for `erase` says that `write` and
+`repair` accept the page "as they do any empty page", and doesn't mention versions. Starting again
+would break rule 5, and would let a stale stage put the erased cue back over a new one (rule 3). So
+the version carries on: write, erase and write again, and `get` shows `v2`. It follows that a page
+erased at version 999999999 is still `full`, the one case where it's refused and a new page isn't.
+
 ## Rules that must always hold
 1. A scene is never half changed. After a kill or a power cut in a write, a repair or a recovery, a
    batch is there wholly or not at all. A torn repair never leaves a damaged page's old cue beside
    the rest of the new scene.
-2. A write or a repair that was answered `ok` is never lost.
-3. Recovery never replaces a valid cue with an older one, and a second recovery restores nothing.
+2. A write, a repair or an erase that was answered `ok` is never lost. So an erased cue is still gone
+   after reopening, even after a kill or a power cut.
+3. Recovery never replaces a valid cue with an older one, or erases a cue that was written after the
+   erase, and a second recovery restores nothing.
 4. A refused command changes nothing, and a good batch is never refused.
 5. A page's version starts at 1 and rises by exactly one with each write or repair. Only a damaged
-   page's version ever starts again, at 1, when it's repaired.
+   page's version ever starts again, at 1, when it's repaired. An erase leaves the version as it is.
 6. A damaged page is never shown as a cue, and doesn't stop the other pages from working.
 7. Wherever the input is cut off, the two files end up exactly as if only its whole lines had been
    sent.
 8. A repair changes only the pages that it names. One that's interrupted before its batch is staged
    may change the bytes of a damaged slot, but only to others that read as `damaged`.
 9. `check` and `list` say of each page just what `get` would, and change neither file.
+10. An erase that's interrupted leaves its page, on reopening, with its cue or empty, and never
+    damaged.
+11. An erase changes no other page.
 
 Rules 1, 2, 3 and 5 have two limits, which README.md explains:
 - After a failed sync, they hold only if the controller is powered off and on before the folder is
   opened again.
 - Recovery copies even a stale stage over a damaged slot (R7). That brings back the page's older
-  cue, and its next version number is used twice. A stale stage from before a repair can also
-  bring the old cue back over the repaired page, with no new damage, as its version may be higher.
+  cue, even one that was erased, and its next version number is used twice. A stale stage from
+  before a repair can also bring the old cue or erasure back over the repaired page, with no new
+  damage, as the page's version has started again.
 
 ## Other rules
 - Only a space separates words. A tab or a CR is part of a word, so a line of tabs isn't blank.
@@ -29,11 +42,16 @@ Rules 1, 2, 3 and 5 have two limits, which README.md explains:
   it then ended partway through a line, that line is `unfinished`.
 - A number may have any count of digits, including leading zeros. A huge one is `range`, not
   `malformed`. A sign makes it `malformed`.
-- A stage with no records, more than 64, or a page twice is `bad`.
+- A stage with no records, more than 64, or a page twice is `bad`. So is one that has anything
+  beside an erasure.
+- An erase takes the last batch's place in the stage, as a write does. So recovery no longer mends
+  that batch's pages if they're damaged.
+- An erased page can be damaged like any other. Recovery makes it empty again if the stage still has
+  its erasure. Otherwise, repair it and erase it again.
 - `cut` prints `cut` and exits 3 even if BYTES is enough for the whole write. `cut 0` still empties
   the stage, and so does a `cut` of a repair that runs out of bytes before it reaches the stage.
 - If a repair is stopped before it empties the stage, recovery still copies from the earlier batch.
-  A damaged page that's in that batch gets its old cue back, as if the repair had never been sent.
+  A damaged page that's in that batch goes back to what it was, as if the repair had never been sent.
 - `cut`, `flip` and `rewind` sync what they write.
 - Each answer is written out before the next command begins.
 - The argument is always the folder, even if it's `--help`. Missing folders above it are created.
