@@ -38,8 +38,23 @@ pub data Record { entry: Entry, version: Version } where entry.is_in_range()
 
 pub fn Record.page(self) -> Page { @entry.page }
 
-// What the file `pages` holds for one page.
+// What's stored in place of a cue that has been erased. It keeps that cue's version, so that the
+// page's versions go on rising, and recovery can tell that a staged copy of the cue is out of date.
+pub data Erasure { page: Page, version: Version }
+
+// What a reader is shown of one page.
 pub type Slot = empty | damaged | valid(Record)
+
+// What the file `pages` holds for one page.
+pub type RawSlot = empty | damaged | valid(Record) | erased(Erasure)
+
+pub fn RawSlot.shown(self) -> Slot {
+  match self {
+    :empty | :erased(_) => :empty
+    :damaged => :damaged
+    :valid(record) => :valid(record)
+  }
+}
 
 // The records of one write. As the pages strictly rise, none is repeated.
 pub type Batch = List<Record> where is_batch(it)

@@ -1,16 +1,16 @@
-// The bytes of the data files (R1 to R4). Any bytes at all may come back from a disk.
+// The bytes of the data files (R1 to R4, and R11). Any bytes at all may come back from a disk.
 must not panic
 
 import codec
 import crc
-import ./cue { Batch, Entry, Kind, Page, Record, Slot, Version, max_batch_size }
+import ./cue { Batch, Entry, Erasure, Kind, Page, RawSlot, Record, Slot, Version, max_batch_size }
 
 pub const record_size = 43
 const end_line_size = 13
 pub const max_stage_size = max_batch_size * record_size + end_line_size
 
-// R9. What a repair first writes over a damaged slot. Each of its bytes is one that no record and
-// no empty slot has, so it's safe whichever of them reach the disk.
+// R9. What a repair first writes over a damaged slot. Each of its bytes is one that no record,
+// erasure or empty slot has, so it's safe whichever of them reach the disk.
 pub const blot: [u8; record_size] = ['#'; record_size]
 
 // What the file `stage` holds.
@@ -62,16 +62,40 @@ fn decode_record(bytes: [u8]) -> Record? {
   if encode_record(record) == bytes { record } else { none }
 }
 
+pub fn encode_erasure(erasure: Erasure) -> List<u8> {
+  claim result == erasure_bytes(erasure)
+
+  fields = "{erasure.page.zero_pad(4)} {erasure.version.zero_pad(9)} - --- ----- ------ "
+  concat([fields, checksum(fields), "\n"])
+}
+
+fn decode_erasure(bytes: [u8]) -> Erasure? {
+  claim every erasure: Erasure { (result == erasure) == (bytes == erasure_bytes(erasure)) }
+
+  if bytes.size != record_size or bytes[15] != '-' { return none }
+  erasure = Erasure {
+    page: try Page.of(try bytes[0..4].parse_digits(10)),
+    version: try Version.of(try bytes[5..14].parse_digits(10)),
+  }
+
+  if encode_erasure(erasure) == bytes { erasure } else { none }
+}
+
 // `bytes` is the part of the slot that lies inside the file. The rest counts as zero.
-pub fn decode_slot(page: Page, bytes: [u8]) -> Slot {
+pub fn decode_slot(page: Page, bytes: [u8]) -> RawSlot {
   // R3, both ways: damage is never taken for a cue, nor a good record for damage.
   claim (result is :empty) == every byte in bytes { byte == 0 }
   claim every record: Record {
     (result == :valid(record)) == (record.entry.page == page and bytes == record_bytes(record))
   }
 
+  claim every erasure: Erasure {
+    (result == :erased(erasure)) == (erasure.page == page and bytes == erasure_bytes(erasure))
+  }
+
   if bytes.all(byte => byte == 0) { return :empty }
   if decode_record(bytes) is some(record) and record.page() == page { return :valid(record) }
+  if decode_erasure(bytes) is some(erasure) and erasure.page == page { return :erased(erasure) }
   :damaged
 }
 
@@ -174,11 +198,30 @@ spec fn fields_of(record: Record) -> [u8] {
     + [' ']
 }
 
+// R11.
+pub spec fn erasure_bytes(erasure: Erasure) -> [u8] {
+  opaque
+
+  claim result.size == 43
+
+  erasure_fields_of(erasure) + checksum_of(erasure_fields_of(erasure)) + ['\n']
+}
+
+spec fn erasure_fields_of(erasure: Erasure) -> [u8] {
+  zero_padded(erasure.page, 4) + [' '] + zero_padded(erasure.version, 9) + " - --- ----- ------ "
+}
+
 // R3: what this page's slot is, if the file `pages` holds these bytes. That `decode_slot` reads
 // them rightly is its own claim.
-pub spec fn slot_in(file: [u8], page: Int) -> Slot {
+pub spec fn slot_in(file: [u8], page: Int) -> RawSlot {
   if not 0 <= page <= 9999 { return :empty }
   decode_slot(page, file[min(43 * page, file.size)..min(43 * page + 43, file.size)])
+}
+
+// R3: what a reader is shown of the page, which is empty if its slot is empty or erased.
+pub spec fn page_in(file: [u8], page: Int) -> Slot {
+  if slot_in(file, page) is :valid(record) { return :valid(record) }
+  if slot_in(file, page) is :damaged { :damaged } else { :empty }
 }
 
 // R4: whether this is what the stage is, if its file holds these bytes.

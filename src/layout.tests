@@ -3,6 +3,7 @@ import ./samples { light_record }
 // The checksums in these lines come from zlib.
 const house_light_line = "0007 000000001 L 012 00255 003000 04BE90DB\n"
 const largest_line = "9999 999999999 M 512 65535 999999 B7FACF7A\n"
+const erasure_line = "0007 000000002 - --- ----- ------ C74DAEAC\n"
 
 const house_light = Record {
   entry: Entry { page: 7, kind: :light, target: 12, value: 255, fade: 3000 },
@@ -14,10 +15,13 @@ const largest = Record {
   version: 999_999_999,
 }
 
+const sample_erasure = Erasure { page: 7, version: 2 }
+
 expect checksum("123456789") == "CBF43926"
 expect checksum("") == "00000000"
 expect encode_record(house_light) == house_light_line.bytes
 expect encode_record(largest) == largest_line.bytes
+expect encode_erasure(sample_erasure) == erasure_line.bytes
 
 test "a record reads back from its own slot, and from no other" (record: Record, other: Page) {
   bytes = encode_record(record)
@@ -26,14 +30,21 @@ test "a record reads back from its own slot, and from no other" (record: Record,
   if other != record.page() { expect decode_slot(other, bytes) == :damaged }
 }
 
+test "an erasure reads back from its own slot, and from no other" (erasure: Erasure, other: Page) {
+  bytes = encode_erasure(erasure)
+  expect decode_slot(erasure.page, bytes) == :erased(erasure)
+  if other != erasure.page { expect decode_slot(other, bytes) == :damaged }
+}
+
 test "a slot of zeros is empty, however much of it is in the file" {
   expect decode_slot(0, List.filled(each(0, 1, 43), u8(0))) == :empty
 }
 
 test "a change to any one byte damages a slot" {
+  line = each(house_light_line, erasure_line)
   for at in 0..43 {
     for mask in 1..=255 {
-      var bytes = copy house_light_line.bytes
+      var bytes = copy line.bytes
       bytes[at] ^= u8(mask)
       expect decode_slot(7, bytes) == :damaged
     }
@@ -42,6 +53,10 @@ test "a change to any one byte damages a slot" {
 
 test "a record that the file cuts short is damaged" {
   expect decode_slot(7, house_light_line.bytes[..each(1..43)]) == :damaged
+}
+
+test "an erasure that the file cuts short is damaged" {
+  expect decode_slot(7, erasure_line.bytes[..each(1..43)]) == :damaged
 }
 
 test "a checksum in lower case is damage" {
@@ -64,6 +79,9 @@ test "the right checksum doesn't make a bad field valid" {
     "0007 000000001 M 001 65536 000000 ",
     "0007 000000001 L 001 00000 +00000 ",
     "0007 000000001 L 001 00000 000000_",
+    "0007 000000000 - --- ----- ------ ",
+    "0007 000000001 - 001 00000 000000 ",
+    "0007 000000001 L --- ----- ------ ",
   )
   expect decode_slot(7, with_checksum(fields)) == :damaged
 }

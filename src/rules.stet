@@ -1,20 +1,29 @@
 // The store's two decisions, as pure functions: what recovery copies, and what a batch stores.
 must not panic
 
-import ./cue { Batch, Entry, Page, Record, Slot, Version, max_batch_size, max_version }
+import ./cue { Batch, Entry, Page, RawSlot, Record, Version, max_batch_size, max_version }
 
 // Whether recovery copies a staged record of this version over the slot.
-pub fn may_restore(slot: Slot, staged: Version) -> Bool {
+pub fn may_restore(slot: RawSlot, staged: Version) -> Bool {
   // P1.
   claim result
-    == (slot is :empty or slot is :damaged or (slot is :valid(held) and held.version < staged))
+    == (slot is :empty
+      or slot is :damaged
+      or (slot is :valid(held) and held.version < staged)
+      or (slot is :erased(erasure) and erasure.version < staged))
 
   // The harm: a restore never takes a page's version back.
   claim if result { version_in(slot) < staged }
 
+  last_version(slot) < staged
+}
+
+// The version of the last cue that the page is known to have had, or 0.
+fn last_version(slot: RawSlot) -> Int {
   match slot {
-    :empty | :damaged => true
-    :valid(held) => held.version < staged
+    :empty | :damaged => 0
+    :valid(record) => record.version
+    :erased(erasure) => erasure.version
   }
 }
 
@@ -32,7 +41,7 @@ pub fn is_in_range(entries: [Entry]) -> Bool {
 }
 
 // Returns the records to store. `slots[at]` is the slot of `entries[at]`'s page.
-pub fn plan(entries: [Entry], slots: [Slot], mode: Mode) -> Batch {
+pub fn plan(entries: [Entry], slots: [RawSlot], mode: Mode) -> Batch {
   require slots.size == entries.size
 
   // P2.
@@ -58,12 +67,11 @@ pub fn plan(entries: [Entry], slots: [Slot], mode: Mode) -> Batch {
   has_damage = slots.any(slot => slot is :damaged)
   if mode is :write and has_damage { fail Refusal.damaged }
   if mode is :repair and not has_damage { fail Refusal.intact }
-  if slots.any(slot => slot is :valid(held) and held.version == max_version) { fail Refusal.full }
+  if slots.any(slot => last_version(slot) == max_version) { fail Refusal.full }
 
   var records = List<Record>()
   for at, entry in entries {
-    version = if slots[at] is :valid(held) { held.version + 1 } else { 1 }
-    records.push(Record { entry, version })
+    records.push(Record { entry, version: last_version(slots[at]) + 1 })
   }
 
   records.sort_by(record => record.entry.page)
@@ -71,7 +79,7 @@ pub fn plan(entries: [Entry], slots: [Slot], mode: Mode) -> Batch {
 }
 
 // Returns the pages that a repair blots out, in ascending order.
-pub fn damaged_pages(entries: [Entry], slots: [Slot]) -> List<Page> {
+pub fn damaged_pages(entries: [Entry], slots: [RawSlot]) -> List<Page> {
   require slots.size == entries.size, is_in_range(entries)
 
   claim is_damage_in(result, entries, slots)
@@ -103,7 +111,7 @@ fn has_duplicate(entries: [Entry]) -> Bool {
 // The claims' terms. They take their numbers from SPEC.md, and not from the code that they judge.
 
 // The first of failures 5 to 8 that applies, if any does.
-pub spec fn first_refusal(entries: [Entry], slots: [Slot], mode: Mode) -> Refusal? {
+pub spec fn first_refusal(entries: [Entry], slots: [RawSlot], mode: Mode) -> Refusal? {
   if has_range_error(entries) { return :range }
   if repeats_a_page(entries) { return :duplicate }
   if mode is :write and any slot in slots { slot is :damaged } { return :damaged }
@@ -113,7 +121,7 @@ pub spec fn first_refusal(entries: [Entry], slots: [Slot], mode: Mode) -> Refusa
 }
 
 // Each entry has one record, with the version after its slot's, and the pages rise.
-pub spec fn is_plan_for(records: [Record], entries: [Entry], slots: [Slot]) -> Bool {
+pub spec fn is_plan_for(records: [Record], entries: [Entry], slots: [RawSlot]) -> Bool {
   records.size == entries.size == slots.size
     and (every at, entry in entries {
       any record in records {
@@ -124,7 +132,7 @@ pub spec fn is_plan_for(records: [Record], entries: [Entry], slots: [Slot]) -> B
 }
 
 // R9. The pages are in order, and are just those of the entries whose slots are damaged.
-pub spec fn is_damage_in(pages: [Page], entries: [Entry], slots: [Slot]) -> Bool {
+pub spec fn is_damage_in(pages: [Page], entries: [Entry], slots: [RawSlot]) -> Bool {
   entries.size == slots.size
     and (every at in 1..pages.size { pages[at - 1] <= pages[at] })
     and (every at, entry in entries {
@@ -157,7 +165,8 @@ spec fn repeats_a_page(entries: [Entry]) -> Bool {
   }
 }
 
-// A slot with no cue counts as version 0.
-spec fn version_in(slot: Slot) -> Int {
+// An erased slot keeps its cue's version (R5), and an empty or damaged one counts as version 0.
+spec fn version_in(slot: RawSlot) -> Int {
+  if slot is :erased(erasure) { return erasure.version }
   if slot is :valid(held) { held.version } else { 0 }
 }

@@ -1,10 +1,25 @@
+import ./cue { Erasure }
 import ./samples { light, light_record }
 
-fn at_version(version: Version) -> Slot { :valid(light_record(0, version)) }
+fn at_version(version: Version) -> RawSlot { :valid(light_record(0, version)) }
+fn erased_at(version: Version) -> RawSlot { :erased(Erasure { page: 0, version }) }
 
 test "recovery copies over an empty, damaged or older slot, and no other" {
   expect may_restore(:empty, 1) and may_restore(:damaged, 1) and may_restore(at_version(1), 2)
   expect not may_restore(at_version(2), 2) and not may_restore(at_version(3), 2)
+}
+
+test "recovery copies a cue over an erasure only if it was written after the erase" {
+  expect may_restore(erased_at(2), 3)
+  expect not may_restore(erased_at(2), 2) and not may_restore(erased_at(2), 1)
+}
+
+test "an erased page's version carries on, up to the limit" {
+  expect plan([light(0)], [erased_at(4)], :write) == [light_record(0, 5)]
+  expect plan([light(0), light(1)], [erased_at(4), :damaged], :repair)
+    == [light_record(0, 5), light_record(1, 1)]
+  expect plan([light(0)], [erased_at(4)], :repair) fails :intact
+  expect plan([light(0)], [erased_at(999_999_999)], :write) fails :full
 }
 
 test "a plan is in page order, and each record follows its own slot's version" {
@@ -21,7 +36,7 @@ test "a repair starts a damaged page again at 1, and no other" {
 }
 
 test "the earliest failure wins, wherever it is in the batch" {
-  slots: List<Slot> = [at_version(999_999_999), :damaged, :empty, :empty]
+  slots: List<RawSlot> = [at_version(999_999_999), :damaged, :empty, :empty]
   expect plan([light(0), light(1), light(1), light(2, 256)], slots, each(Mode.all)) fails :range
   expect plan([light(0), light(1), light(2), light(1)], slots, each(Mode.all)) fails :duplicate
   expect plan([light(0), light(1)], slots[..2], :write) fails :damaged
@@ -31,7 +46,7 @@ test "the earliest failure wins, wherever it is in the batch" {
 }
 
 fn plan_new_pages(count: Size) -> Batch {
-  plan(List.filled_by(count, at => light(9999 - at)), List.filled(count, Slot.empty), :write)
+  plan(List.filled_by(count, at => light(9999 - at)), List.filled(count, RawSlot.empty), :write)
 }
 
 test "a batch has 1 to 64 entries" {

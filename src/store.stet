@@ -2,7 +2,7 @@
 // A call fails with an `io.Error` if a file can't be opened, read, written or synced.
 import io
 import system
-import ./cue { Batch, Entry, Page, Record, Slot, max_page }
+import ./cue { Batch, Entry, Page, RawSlot, Record, Slot, max_page }
 import ./layout { Stage }
 import ./rules { Mode }
 
@@ -23,7 +23,7 @@ pub type NeedsRecovery {}
 // What `open` found in the staging file, and how many records it copied from there.
 pub data Recovery { stage: Stage, restored: Size }
 
-// A page whose slot isn't empty.
+// A page that isn't empty.
 pub data Listed { page: Page, slot: Slot }
 
 // How many slots are valid, and which are damaged, in ascending order.
@@ -66,14 +66,14 @@ pub fn Store.get(self, page: Page) -> Slot {
   claim never uses files except [files.read]
   claim fails == (@needs_recovery or io.File.read_at failed _)
   claim every pages: List<u8> {
-    if succeeds and io.holds(@pages.name, pages) { result == layout.slot_in(pages, page) }
+    if succeeds and io.holds(@pages.name, pages) { result == layout.page_in(pages, page) }
   }
 
   if @needs_recovery { fail NeedsRecovery {} }
-  @read_slot(page)
+  @read_slot(page).shown()
 }
 
-// Returns the pages in this range, with both ends, whose slots aren't empty. If `first` is above
+// Returns the pages in this range, with both ends, that aren't empty. If `first` is above
 // `last`, it fails with `rules.Refusal.range`.
 pub fn Store.list(self, first: Page, last: Page) -> List<Listed> {
   // R10: it gives each of those pages once, in order, with the slot that `get` would give.
@@ -452,7 +452,7 @@ fn Store.plan(self, entries: [Entry], mode: Mode) -> Plan {
   Plan { batch: rules.plan(entries, slots, mode), damaged: rules.damaged_pages(entries, slots) }
 }
 
-fn Store.read_slot(self, page: Page) -> Slot {
+fn Store.read_slot(self, page: Page) -> RawSlot {
   claim every pages: List<u8> {
     if succeeds and io.holds(@pages.name, pages) { result == layout.slot_in(pages, page) }
   }
@@ -462,14 +462,14 @@ fn Store.read_slot(self, page: Page) -> Slot {
   layout.decode_slot(page, bytes[..size])
 }
 
-// As `read_slot` for each page in the range, but with one read of the file.
+// What `get` shows of each page in the range, but with one read of the file.
 fn Store.read_slots(self, first: Page, last: Page) -> List<Slot> {
   require first <= last
 
   claim if succeeds { result.size == last - first + 1 }
   claim every pages: List<u8> {
     if succeeds and io.holds(@pages.name, pages) {
-      every at, slot in result { slot == layout.slot_in(pages, first + at) }
+      every at, slot in result { slot == layout.page_in(pages, first + at) }
     }
   }
 
@@ -478,7 +478,8 @@ fn Store.read_slots(self, first: Page, last: Page) -> List<Slot> {
   size = @pages.read_at(layout.slot_offset(first), edit bytes)
   List.filled_by(count, at => {
     start = at * layout.record_size
-    layout.decode_slot(first + at, bytes[min(start, size)..min(start + layout.record_size, size)])
+    in_file = bytes[min(start, size)..min(start + layout.record_size, size)]
+    layout.decode_slot(first + at, in_file).shown()
   })
 }
 
@@ -507,27 +508,27 @@ fn Store.replace_stage(self, bytes: [u8]) {
 // The claims' terms.
 
 // Each entry's own slot, if the file `pages` holds these bytes.
-spec fn slots_of(entries: [Entry], pages: [u8]) -> [Slot] {
+spec fn slots_of(entries: [Entry], pages: [u8]) -> [RawSlot] {
   entries.map(entry => layout.slot_in(pages, entry.page))
 }
 
-// R10. The pages rise, and they're just those in the range whose slots aren't empty.
+// R10. The pages rise, and they're just those in the range that aren't empty.
 spec fn is_list_of(listed: [Listed], pages: [u8], first: Int, last: Int) -> Bool {
   (every at in 1..listed.size { listed[at - 1].page < listed[at].page })
     and (every item in listed {
       first <= item.page <= last
-        and item.slot == layout.slot_in(pages, item.page)
+        and item.slot == layout.page_in(pages, item.page)
         and item.slot is not :empty
     })
     and every page in first..=last {
-      layout.slot_in(pages, page) is :empty or any item in listed { item.page == page }
+      layout.page_in(pages, page) is :empty or any item in listed { item.page == page }
     }
 }
 
 // R10, of the pages below `end`.
 spec fn is_health_of(health: Health, pages: [u8], end: Int) -> Bool {
-  health.cues == range_list(0, end).count(page => layout.slot_in(pages, page) is :valid(_))
-    and health.damaged == range_list(0, end).filter(page => layout.slot_in(pages, page) is :damaged)
+  health.cues == range_list(0, end).count(page => layout.page_in(pages, page) is :valid(_))
+    and health.damaged == range_list(0, end).filter(page => layout.page_in(pages, page) is :damaged)
 }
 
 // Whether the plan that was made is right for these entries and this file.

@@ -1,4 +1,5 @@
 import system { FakeDisk }
+import ./cue { Erasure }
 import ./samples { light, light_record }
 
 with Fs, Disk, FileInfo, FileControl = FakeDisk.new()
@@ -93,6 +94,18 @@ test "check counts the cues and names the damage, and ignores bytes beyond the l
   changes = Fs.changes_tried
   expect store.check() == Health { cues: 1, damaged: [2, 3, 4, 9999] }
   expect Fs.changes_tried == changes
+}
+
+test "a page whose slot is erased reads as empty, and its next cue has the next version" {
+  var store = open_store()
+  store.write([light(0)])
+  put_in_slot(1, layout.encode_erasure(Erasure { page: 1, version: 4 }))
+  expect store.get(1) == :empty
+  expect store.list(0, 9999) == [Listed { page: 0, slot: :valid(light_record(0)) }]
+  expect store.check() == Health { cues: 1, damaged: [] }
+
+  store.write([light(1)])
+  expect store.get(1) == :valid(light_record(1, 5))
 }
 
 test "recovery copies over empty, damaged and older slots, once, and leaves the stage alone" {
