@@ -13,8 +13,8 @@ pub const max_stage_size = max_batch_size * record_size + end_line_size
 // erasure or empty slot has, so it's safe whichever of them reach the disk.
 pub const blot: [u8; record_size] = ['#'; record_size]
 
-// What the file `stage` holds.
-pub type Stage = empty | bad | ok(Batch)
+// What the file `stage` holds. The driver calls both of the last two `ok`.
+pub type Stage = empty | bad | ok(Batch) | erasure(Erasure)
 
 pub fn slot_offset(page: Page) -> Size { page * record_size }
 
@@ -102,9 +102,16 @@ pub fn decode_slot(page: Page, bytes: [u8]) -> RawSlot {
 pub fn encode_stage(batch: Batch) -> List<u8> {
   claim result == stage_bytes(batch)
 
-  records = batch.flat_map(record => encode_record(record))
-  concat([records, "END ", checksum(records), "\n"])
+  with_end_line(batch.flat_map(record => encode_record(record)))
 }
+
+pub fn encode_erasure_stage(erasure: Erasure) -> List<u8> {
+  claim result == erasure_stage_bytes(erasure)
+
+  with_end_line(encode_erasure(erasure))
+}
+
+fn with_end_line(lines: [u8]) -> List<u8> { concat([lines, "END ", checksum(lines), "\n"]) }
 
 fn decode_batch(bytes: [u8]) -> Batch? {
   claim every batch: Batch { (result == batch) == (bytes == stage_bytes(batch)) }
@@ -135,11 +142,21 @@ fn decode_batch(bytes: [u8]) -> Batch? {
   if encode_stage(batch) == bytes { batch } else { none }
 }
 
+fn decode_erasure_stage(bytes: [u8]) -> Erasure? {
+  claim every erasure: Erasure {
+    (result == erasure) == (bytes == erasure_stage_bytes(erasure))
+  }
+
+  erasure = try decode_erasure(try bytes.slice(0, record_size))
+  if encode_erasure_stage(erasure) == bytes { erasure } else { none }
+}
+
 pub fn decode_stage(bytes: [u8]) -> Stage {
   // R4, both ways: nothing else is taken for a whole stage, nor a whole one for bad.
   claim is_stage_in(result, bytes)
 
   if bytes.is_empty() { return :empty }
+  if decode_erasure_stage(bytes) is some(erasure) { return :erasure(erasure) }
   if decode_batch(bytes) is some(batch) { :ok(batch) } else { :bad }
 }
 
@@ -227,7 +244,10 @@ pub spec fn page_in(file: [u8], page: Int) -> Slot {
 // R4: whether this is what the stage is, if its file holds these bytes.
 pub spec fn is_stage_in(stage: Stage, file: [u8]) -> Bool {
   (stage is :empty) == (file.size == 0)
-    and every batch: Batch { (stage == :ok(batch)) == (file == stage_bytes(batch)) }
+    and (every batch: Batch { (stage == :ok(batch)) == (file == stage_bytes(batch)) })
+    and every erasure: Erasure {
+      (stage == :erasure(erasure)) == (file == erasure_stage_bytes(erasure))
+    }
 }
 
 // R4.
@@ -235,6 +255,11 @@ pub spec fn stage_bytes(records: [Record]) -> [u8] {
   claim result.size == 43 * records.size + 13 by { lines_are_in_place(records) }
 
   lines_of(records) + "END " + checksum_of(lines_of(records)) + ['\n']
+}
+
+// R4, after an erase.
+pub spec fn erasure_stage_bytes(erasure: Erasure) -> [u8] {
+  erasure_bytes(erasure) + "END " + checksum_of(erasure_bytes(erasure)) + ['\n']
 }
 
 spec fn lines_of(records: [Record]) -> [u8] { records.flat_map(record => record_bytes(record)) }

@@ -87,9 +87,12 @@ test "the right checksum doesn't make a bad field valid" {
 }
 
 const two_record_stage = "{house_light_line}{largest_line}END FBD28E8E\n"
+const erasure_stage = "{erasure_line}END 511DCD19\n"
 
 expect encode_stage([house_light, largest]) == two_record_stage.bytes
 expect decode_stage(two_record_stage) == :ok([house_light, largest])
+expect encode_erasure_stage(sample_erasure) == erasure_stage.bytes
+expect decode_stage(erasure_stage) == :erasure(sample_erasure)
 expect decode_stage("") == :empty
 expect decode_stage("junk\n") == :bad
 
@@ -112,14 +115,21 @@ test "a stage's pages must rise" {
   expect decode_stage(stage_of(lines_for([1, 1]))) == :bad
 }
 
+test "an erasure is staged alone" {
+  expect decode_stage(stage_of(concat([erasure_line, largest_line]))) == :bad
+  expect decode_stage(stage_of(concat([lines_for([0]), erasure_line]))) == :bad
+}
+
 test "a stage that's cut short, or has more after its end, is bad" {
-  for size in 1..two_record_stage.size { expect decode_stage(two_record_stage[..size]) == :bad }
-  expect decode_stage(two_record_stage + each("\n", "\0", two_record_stage)) == :bad
+  stage = each(two_record_stage, erasure_stage)
+  for size in 1..stage.size { expect decode_stage(stage[..size]) == :bad }
+  expect decode_stage(stage + each("\n", "\0", stage)) == :bad
 }
 
 test "a change to any one byte makes a stage bad" {
-  for at in 0..two_record_stage.size {
-    var bytes = copy two_record_stage.bytes
+  stage = each(two_record_stage, erasure_stage)
+  for at in 0..stage.size {
+    var bytes = copy stage.bytes
     bytes[at] ^= 1
     expect decode_stage(bytes) == :bad
   }

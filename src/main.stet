@@ -169,9 +169,9 @@ fn listed_word(item: Listed) -> Text {
 }
 
 table stage_word(stage: Stage) -> Str {
-  :empty => "none"
-  :ok(_) => "ok"
-  :bad   => "bad"
+  :empty                => "none"
+  :ok(_) or :erasure(_) => "ok"
+  :bad                  => "bad"
 }
 
 // The claims' terms.

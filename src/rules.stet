@@ -18,6 +18,21 @@ pub fn may_restore(slot: RawSlot, staged: Version) -> Bool {
   last_version(slot) < staged
 }
 
+// Whether recovery copies a staged erasure of this version over the slot.
+pub fn may_restore_erasure(slot: RawSlot, staged: Version) -> Bool {
+  // P1.
+  claim result
+    == (slot is :empty
+      or slot is :damaged
+      or (slot is :valid(held) and held.version <= staged)
+      or (slot is :erased(erasure) and erasure.version < staged))
+
+  // The harm: a cue that was written after the erase is never erased.
+  claim if version_in(slot) > staged { not result }
+
+  may_restore(slot, staged) or (slot is :valid(held) and held.version == staged)
+}
+
 // The version of the last cue that the page is known to have had, or 0.
 fn last_version(slot: RawSlot) -> Int {
   match slot {

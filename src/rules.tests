@@ -14,6 +14,11 @@ test "recovery copies a cue over an erasure only if it was written after the era
   expect not may_restore(erased_at(2), 2) and not may_restore(erased_at(2), 1)
 }
 
+test "recovery copies an erasure over its own cue, and over nothing that came later" {
+  expect may_restore_erasure(each(:empty, :damaged, at_version(1), at_version(2), erased_at(1)), 2)
+  expect not may_restore_erasure(each(erased_at(2), at_version(3), erased_at(3)), 2)
+}
+
 test "an erased page's version carries on, up to the limit" {
   expect plan([light(0)], [erased_at(4)], :write) == [light_record(0, 5)]
   expect plan([light(0), light(1)], [erased_at(4), :damaged], :repair)

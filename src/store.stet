@@ -2,7 +2,7 @@
 // A call fails with an `io.Error` if a file can't be opened, read, written or synced.
 import io
 import system
-import ./cue { Batch, Entry, Page, RawSlot, Record, Slot, max_page }
+import ./cue { Batch, Entry, Erasure, Page, RawSlot, Record, Slot, max_page }
 import ./layout { Stage }
 import ./rules { Mode }
 
@@ -20,7 +20,7 @@ pub type Store {
 // could show half a scene, and a write would truncate the only whole copy of it.
 pub type NeedsRecovery {}
 
-// What `open` found in the staging file, and how many records it copied from there.
+// What `open` found in the staging file, and how many slots it restored from there.
 pub data Recovery { stage: Stage, restored: Size }
 
 // A page that isn't empty.
@@ -350,21 +350,26 @@ fn Store.recover(self) -> Recovery {
       and rules.may_restore(slot, record.version)
   }
 
+  claim before Store.write_erasure(_, erasure) {
+    last Store.read_slot(_, page) returned slot
+      and page == erasure.page
+      and rules.may_restore_erasure(slot, erasure.version)
+  }
+
   // Whether or not it copies anything, it syncs an ok stage, and ends by syncing `pages`.
-  claim if succeeds and result.stage is :ok(_) { is_synced(@stage) }
+  claim if succeeds and result.stage is :ok(_) | :erasure(_) { is_synced(@stage) }
   claim if succeeds { are_writes_synced() }
   claim if succeeds {
     last io.File.sync(file) returned _ and identical(file, @pages)
   }
 
-  // It never alters `stage`, and changes `pages` only by copying the next record that's due.
+  // It never alters `stage`, and changes `pages` only by making the next copy that's due.
   claim never uses files except [io.File.read_at, io.File.write_at, io.File.sync]
   claim before io.File.write_at(file, _, _) { identical(file, @pages) }
   claim before io.File.write_at(file, at, bytes) {
     every pages: List<u8> {
       if io.holds(@pages.name, pages) {
-        last Store.read_stage returned stage
-          and is_next_copy(self, due_records(stage, pages), file, at, bytes)
+        last Store.read_stage returned stage and is_next_copy(self, stage, pages, file, at, bytes)
       }
     }
   }
@@ -379,7 +384,7 @@ fn Store.recover(self) -> Recovery {
 
   claim every pages: List<u8> {
     if succeeds and io.holds(@pages.name, pages) {
-      result.restored == due_records(result.stage, pages).size
+      result.restored == due_count(result.stage, pages)
     }
   }
 
@@ -416,6 +421,12 @@ fn Store.recover(self) -> Recovery {
         @write_slot(record)
         restored += 1
       }
+    }
+  } else if stage is :erasure(erasure) {
+    @stage.sync()
+    if rules.may_restore_erasure(@read_slot(erasure.page), erasure.version) {
+      @write_erasure(erasure)
+      restored += 1
     }
   }
 
@@ -486,6 +497,10 @@ fn Store.read_slots(self, first: Page, last: Page) -> List<Slot> {
 fn Store.write_slot(self, record: Record, max_bytes: Size = layout.record_size) {
   bytes = layout.encode_record(record)
   @pages.write_at(layout.slot_offset(record.page()), bytes.first_items(max_bytes))
+}
+
+fn Store.write_erasure(self, erasure: Erasure) {
+  @pages.write_at(layout.slot_offset(erasure.page), layout.encode_erasure(erasure))
 }
 
 fn Store.read_stage(self) -> Stage {
@@ -620,9 +635,31 @@ spec fn is_due(record: Record, pages: [u8]) -> Bool {
   rules.may_restore(layout.slot_in(pages, record.entry.page), record.version)
 }
 
-spec fn is_next_copy(store: Store, due: [Record], file: io.File, at: Int, bytes: [u8]) -> Bool {
+// R7. How many copies recovery has to make, of the stage's records or of its erasure.
+spec fn due_count(stage: Stage, pages: [u8]) -> Int {
+  :erasure(erasure) = stage else return due_records(stage, pages).size
+  if rules.may_restore_erasure(layout.slot_in(pages, erasure.page), erasure.version) {
+    1
+  } else {
+    0
+  }
+}
+
+spec fn is_next_copy(
+  store: Store,
+  stage: Stage,
+  pages: [u8],
+  file: io.File,
+  at: Int,
+  bytes: [u8],
+) -> Bool {
   next = io.File.write_at.calls.size
-  next < due.size and is_slot_write(store, due[next], file, at, bytes)
+  next < due_count(stage, pages)
+    and if stage is :erasure(erasure) {
+      is_erasure_write(store, erasure, file, at, bytes)
+    } else {
+      is_slot_write(store, due_records(stage, pages)[next], file, at, bytes)
+    }
 }
 
 // R3. Whether a write puts just this record in its own slot.
@@ -630,6 +667,19 @@ spec fn is_slot_write(store: Store, record: Record, file: io.File, at: Int, byte
   identical(file, store.pages)
     and at == 43 * record.entry.page
     and bytes == layout.record_bytes(record)
+}
+
+// R11. Whether a write puts just this erasure in its own slot.
+spec fn is_erasure_write(
+  store: Store,
+  erasure: Erasure,
+  file: io.File,
+  at: Int,
+  bytes: [u8],
+) -> Bool {
+  identical(file, store.pages)
+    and at == 43 * erasure.page
+    and bytes == layout.erasure_bytes(erasure)
 }
 
 // Steps of the proofs.

@@ -1,5 +1,4 @@
 import system { FakeDisk }
-import ./cue { Erasure }
 import ./samples { light, light_record }
 
 with Fs, Disk, FileInfo, FileControl = FakeDisk.new()
@@ -127,6 +126,20 @@ test "recovery copies over empty, damaged and older slots, once, and leaves the 
 
   expect store.get(5) == :damaged
   expect file("stage") == layout.encode_stage(batch)
+  expect reopen().restored == 0
+}
+
+test "recovery finishes a staged erasure, once, unless the page has been written since" {
+  erasure = Erasure { page: 1, version: 2 }
+  Fs.write_file("d/stage", layout.encode_erasure_stage(erasure))
+  version = each(1..=3)
+  put_in_slot(1, layout.encode_record(light_record(1, version)))
+
+  (store, recovery) = open("d")
+  expect recovery
+    == Recovery { stage: :erasure(erasure), restored: if version < 3 { 1 } else { 0 } }
+  expect store.get(1) == if version < 3 { :empty } else { :valid(light_record(1, 3)) }
+  expect file("stage") == layout.encode_erasure_stage(erasure)
   expect reopen().restored == 0
 }
 
