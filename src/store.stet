@@ -10,14 +10,14 @@ pub type Store {
   pages: io.File,
   stage: io.File,
 
-  // Set while the files may hold part of a batch, so it stays set if one stops partway.
+  // Set while the files may hold part of a change, so it stays set if one stops partway.
   needs_recovery: Bool = false,
 
   held: List<u8> = [],  // for the drills `hold` and `rewind`
 }
 
-// A write or a repair stopped partway, and the folder has to be opened again. Until then a read
-// could show half a scene, and a write would truncate the only whole copy of it.
+// A write, a repair or an erase stopped partway, and the folder has to be opened again. Until then
+// a read could show half a scene, and a write would truncate the only whole copy of it.
 pub type NeedsRecovery {}
 
 // What `open` found in the staging file, and how many slots it restored from there.
@@ -231,6 +231,23 @@ pub fn Store.repair(edit self, entries: [Entry]) {
 
   @write_at_most(entries, :repair, system.no_limit)
   @needs_recovery = false
+}
+
+// Takes the cue off the page durably, and returns whether there was one. If the page is damaged, it
+// fails with `rules.Refusal.damaged`.
+pub fn Store.erase(edit self, page: Page) -> Bool {
+  if @needs_recovery { fail NeedsRecovery {} }
+  slot = @read_slot(page)
+  if slot is :damaged { fail rules.Refusal.damaged }
+  :valid(record) = slot else return false
+
+  erasure = Erasure { page, version: record.version }
+  @needs_recovery = true
+  @replace_stage(layout.encode_erasure_stage(erasure))
+  @write_erasure(erasure)
+  @pages.sync()
+  @needs_recovery = false
+  true
 }
 
 // A fault drill: acts as `write` or `repair`, but stops after this many bytes, counted across both

@@ -162,6 +162,7 @@ test "after a write fails partway, the store does nothing until it's opened agai
   expect store.check() fails NeedsRecovery { .. }
   expect store.write([light(3)]) fails NeedsRecovery { .. }
   expect store.repair([light(3)]) fails NeedsRecovery { .. }
+  expect store.erase(3) fails NeedsRecovery { .. }
 
   reopened = open_store()
   expect (reopened.get(1) is :valid(_)) == (reopened.get(2) is :valid(_))
@@ -193,9 +194,47 @@ test "after a repair fails partway, the store does nothing until it's opened aga
   expect store.check() fails NeedsRecovery { .. }
   expect store.write([light(3)]) fails NeedsRecovery { .. }
   expect store.repair([light(1)]) fails NeedsRecovery { .. }
+  expect store.erase(1) fails NeedsRecovery { .. }
 
   health = open_store().check()
   expect health == Health { cues: 0, damaged: [1] } or health == Health { cues: 2, damaged: [] }
+}
+
+test "an erase puts an erasure in the stage and in its slot, and changes no other" {
+  var store = store_with_odd_slots(215)
+  store.write([light(0)])
+  others = copy file("pages")[43..]
+
+  expect store.erase(0)
+  erasure = Erasure { page: 0, version: 2 }
+  expect file("stage") == layout.encode_erasure_stage(erasure)
+  expect file("pages") == layout.encode_erasure(erasure) + others
+  expect store.get(0) == :empty
+}
+
+test "an erase of an empty, erased or damaged page changes nothing" {
+  var store = store_with_odd_slots(215)
+  expect store.erase(0)
+  changes = Fs.changes_tried
+  expect not store.erase(each(0, 1, 9999))
+  expect store.erase(each(2, 3)) fails rules.Refusal.damaged
+  expect Fs.changes_tried == changes
+  expect store.get(4) == :valid(light_record(4))
+}
+
+test "after an erase fails partway, the store does nothing until it's opened again" {
+  var store = open_store()
+  store.write([light(1)])
+  Fs.failing_changes = [each(0..5)]
+  expect store.erase(1) fails io.Error { .. }
+  expect store.get(1) fails NeedsRecovery { .. }
+  expect store.list(0, 9999) fails NeedsRecovery { .. }
+  expect store.check() fails NeedsRecovery { .. }
+  expect store.write([light(3)]) fails NeedsRecovery { .. }
+  expect store.repair([light(3)]) fails NeedsRecovery { .. }
+  expect store.erase(each(1, 3)) fails NeedsRecovery { .. }
+
+  expect open_store().get(1) is not :damaged
 }
 
 test "a cut writes just the first bytes of the stage and then of the slots" {
