@@ -10,6 +10,7 @@ pub type Command =
   | list(first: Page, last: Page)
   | check
   | repair(List<Entry>)
+  | erase(Page)
   | cut(max_bytes: Size, entries: List<Entry>, mode: Mode)
   | flip(Page)
   | hold
@@ -33,6 +34,7 @@ pub fn parse(line: [u8]) -> Command? {
     "list" => parse_list(operands)
     "check" if operands.is_empty() => :check
     "repair" => :repair(parse_entries(operands))
+    "erase" => :erase(parse_lone_page(operands))
     "cut" => parse_cut(operands)
     "flip" => :flip(parse_lone_page(operands))
     "hold" if operands.is_empty() => :hold

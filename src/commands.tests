@@ -73,3 +73,10 @@ test "a cut of a repair" {
   words = each("x repair", "repair", "9 repair repair", "9 write", "9 1:L:1:0:0 repair")
   expect parse("cut {words} 1:L:1:0:0") fails :malformed
 }
+
+test "erase takes the page that get does, and can't be cut" {
+  expect parse("erase 007") == :erase(7)
+  expect parse("erase ") fails :missing
+  expect parse(each("erase x", "erase 1 2", "erase 10000 1", "cut 10 erase 1")) fails :malformed
+  expect parse("erase {each("10000", "9".repeat(100))}") fails :range
+}

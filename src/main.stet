@@ -12,6 +12,7 @@ claim never uses files except [
   store.open,
   Store.write,
   Store.repair,
+  Store.erase,
   Store.cut,
   Store.flip,
   Store.rewind,
@@ -126,6 +127,7 @@ fn perform(edit cues: Store, command: Command) -> Reply {
       cues.repair(entries)
       :written(entries.size)
     }
+    :erase(page) => :written(if cues.erase(page) { 1 } else { 0 })
     :cut(max_bytes, entries, mode) => {
       cues.cut(entries, max_bytes, mode)
       :cut
@@ -176,8 +178,8 @@ table stage_word(stage: Stage) -> Str {
 
 // The claims' terms.
 
-// A batch is only acknowledged once the library has stored those entries, and a read shows what the
-// library found on those pages.
+// A batch is only acknowledged once the library has stored those entries, and an erase once it has
+// cleared that page. A read shows what the library found on those pages.
 spec fn is_reply_to(command: Command, reply: Reply) -> Bool {
   match command {
     :write(entries) =>
@@ -190,6 +192,9 @@ spec fn is_reply_to(command: Command, reply: Reply) -> Bool {
     :repair(entries) => reply == :written(entries.size)
       and last Store.repair(_, given) returned _
       and given == entries
+    :erase(page) => last Store.erase(_, given) returned had_cue
+      and given == page
+      and reply == :written(if had_cue { 1 } else { 0 })
     :cut(_, _, _) => reply is :cut
     :flip(_) | :hold | :rewind => reply is :ok
   }
@@ -198,6 +203,7 @@ spec fn is_reply_to(command: Command, reply: Reply) -> Bool {
 spec fn changing_calls() -> Int {
   Store.write.calls.size
     + Store.repair.calls.size
+    + Store.erase.calls.size
     + Store.cut.calls.size
     + Store.flip.calls.size
     + Store.rewind.calls.size

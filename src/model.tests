@@ -13,6 +13,7 @@ type Cues = one(Cue) | two(Cue, Cue) | three(Cue, Cue, Cue)
 type Step =
   | write(Cues)
   | repair(Cues)
+  | erase(FewPages)
   | cut(CutSize, Cues)
   | cut_repair(RepairSize, Cues)
   | get(FewPages)
@@ -46,6 +47,7 @@ fn Step.line(self) -> Text {
   match self {
     :write(cues) => "write {cues.list().map(cue => cue.word()).join(" ")}"
     :repair(cues) => "repair {cues.list().map(cue => cue.word()).join(" ")}"
+    :erase(page) => "erase {page}"
     :cut(size, cues) => "cut {size} {cues.list().map(cue => cue.word()).join(" ")}"
     :cut_repair(size, cues) => "cut {size} {Step.repair(cues).line()}"
     :get(page) => "get {page}"
@@ -71,13 +73,17 @@ fn bitwise_checksum(text: Str) -> Text {
   Int(~crc).hex(8).upper_ascii()
 }
 
-type Stored { cue: Cue, version: Int }
+type Stored { cue: Cue, version: Int, is_erased: Bool = false }
 
 fn Stored.line(self) -> Text {
+  cue = "{@cue.letter()} 512 {@cue.number().zero_pad(5)} 000040"
   fields =
-    "000{@cue.page} {@version.zero_pad(9)} {@cue.letter()} 512 {@cue.number().zero_pad(5)} 000040 "
+    "000{@cue.page} {@version.zero_pad(9)} {if @is_erased { "- --- ----- ------" } else { cue }} "
   "{fields}{bitwise_checksum(fields)}\n"
 }
+
+// An erasure comes after the cue of its version, and before the next.
+fn Stored.age(self) -> (Int, Bool) { (@version, @is_erased) }
 
 type Model {
   pages: List<u8> = [],
@@ -92,6 +98,12 @@ fn Model.slot(self, page: Int) -> List<u8> {
 }
 
 fn Model.stored(self, page: Int) -> Stored? { try @known_records.get(@slot(page)) }
+
+fn Model.shown(self, page: Int) -> Stored? {
+  record = try @stored(page)
+  if record.is_erased { none } else { record }
+}
+
 fn Model.version(self, page: Int) -> Int { @stored(page)?.version else 0 }
 
 fn Model.is_damaged(self, page: Int) -> Bool {
@@ -110,7 +122,7 @@ fn Model.reopen(edit self) -> Text {
   @held = ""
   if @stage.is_empty() { return "stage none restored 0" }
   staged = copy (@known_stages.get(@stage) else return "stage bad restored 0")
-  behind = staged.filter(record => @version(record.cue.page) < record.version)
+  behind = staged.filter(record => (@stored(record.cue.page)?.age() else (0, false)) < record.age())
   for record in behind { @put(record.cue.page, record.line()) }
   "stage ok restored {behind.size}"
 }
@@ -130,6 +142,18 @@ fn Model.write(edit self, cues: [Cue], budget: Int, done: Str, is_repair: Bool =
 
   records =
     cues.sorted_by(cue => cue.page).map(cue => Stored { cue, version: @version(cue.page) + 1 })
+  @stage_and_put(records, left)
+  done
+}
+
+fn Model.erase(edit self, page: Int) -> Text {
+  if @is_damaged(page) { return "error damaged" }
+  record = @shown(page) else return "ok 0"
+  @stage_and_put([Stored { ..record, is_erased: true }], 1000)
+  "ok 1"
+}
+
+fn Model.stage_and_put(edit self, records: List<Stored>, left: Int) {
   lines = records.map(record => record.line()).join("")
   stage = "{lines}END {bitwise_checksum(lines)}\n"
   @known_stages[stage] = records
@@ -138,15 +162,13 @@ fn Model.write(edit self, cues: [Cue], budget: Int, done: Str, is_repair: Bool =
     @known_records[record.line().into_bytes()] = record
     @put(record.cue.page, record.line().first_bytes(max(left - stage.size - 43 * at, 0)))
   }
-
-  done
 }
 
 fn Model.list(self, first: Int, last: Int) -> Text {
   if first > last { return "error range" }
   var count = 0, words = ""
   for page in first..=last {
-    if @stored(page) is some(record) {
+    if @shown(page) is some(record) {
       words.add(" {record.cue.word()}")
     } else if @is_damaged(page) {
       words.add(" {page}:damaged")
@@ -163,7 +185,7 @@ fn Model.list(self, first: Int, last: Int) -> Text {
 fn Model.check(self) -> Text {
   var cues = 0, damaged = 0, words = ""
   for page in 0..4 {
-    if @stored(page) is not none { cues += 1 }
+    if @shown(page) is not none { cues += 1 }
     if @is_damaged(page) {
       damaged += 1
       words.add(" {page}")
@@ -178,9 +200,10 @@ fn Model.answer(edit self, step: Step) -> Text? {
   match step {
     :write(cues) => return @write(cues.list(), 1000, "ok {cues.list().size}")
     :repair(cues) => return @write(cues.list(), 1000, "ok {cues.list().size}", is_repair: true)
+    :erase(page) => return @erase(page)
     :cut(size, cues) => return @write(cues.list(), size, "cut")
     :cut_repair(size, cues) => return @write(cues.list(), size, "cut", is_repair: true)
-    :get(page) if @stored(page) is some(record) => return "v{record.version} {record.cue.word()}"
+    :get(page) if @shown(page) is some(record) => return "v{record.version} {record.cue.word()}"
     :get(page) => return if @is_damaged(page) { "damaged" } else { "empty" }
     :list(first, last) => return @list(first, last)
     :check => return @check()
