@@ -1,5 +1,5 @@
 #!/usr/bin/env python3
-"""Kills the built program, $PROGRAM, in streams of writes and repairs, and checks P3 to P5."""
+"""Kills the built program, $PROGRAM, in writes, repairs and erases, and checks P3 to P5 and P7."""
 import os
 import random
 import subprocess
@@ -25,8 +25,8 @@ def scene(version):
     return [f"v{version} {entry(page, version)}" if version else "empty" for page in PAGES]
 
 
-def run_until_killed(lines):
-    """Returns how many batches were acknowledged."""
+def run_until_killed(lines, acknowledgment="ok 64"):
+    """Returns how many lines were acknowledged."""
     # With files for both streams, nothing makes the driver wait, so it has to flush by itself.
     with open("writes", "w") as writes:
         for words in lines:
@@ -37,7 +37,7 @@ def run_until_killed(lines):
         driver.kill()
         driver.wait()
     with open("answers") as answers:
-        return answers.read().count("ok 64\n")
+        return answers.read().count(acknowledgment + "\n")
 
 
 version = 0
@@ -87,6 +87,38 @@ for _ in range(40):
         version += 1
     else:
         assert found in (last, ["damaged"] + last[1:]), f"expected {last}, but got {found}"
+
+    greeting, again = reopen()
+    assert greeting.endswith(" restored 0") and again == found, greeting
+
+
+def erase_rounds(first_version):
+    """Erases page 100 and writes it again, over and over, each time with a new value."""
+    for next_version in range(first_version, first_version + 1000):
+        yield ["erase", 100]
+        yield ["write", entry(100, next_version)]
+
+
+def page_100_after(commands, version):
+    """Returns its answer after this many of those commands, if it began at this version."""
+    version += commands // 2
+    return "empty" if commands % 2 else f"v{version} {entry(100, version)}"
+
+
+for _ in range(40):
+    version += 1
+    line = f"write {entry(100, version)}\n"
+    subprocess.run(DRIVER, input=line, text=True, capture_output=True, check=True)
+    _, before = reopen()
+
+    # Only the command that was interrupted may have been done without an answer.
+    done = run_until_killed(erase_rounds(version + 1), "ok 1")
+    _, found = reopen()
+    if found[1] == page_100_after(done + 1, version):
+        done += 1
+    expected = [before[0], page_100_after(done, version), *before[2:]]
+    assert found == expected, f"expected {expected}, but got {found}"
+    version += done // 2
 
     greeting, again = reopen()
     assert greeting.endswith(" restored 0") and again == found, greeting

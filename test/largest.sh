@@ -90,3 +90,24 @@ echo check > in
 printf '%s\n' "stage ok restored 64" "cues 10000 damaged 0" > expected
 expect_run 0
 cmp before/pages d/pages
+
+# Erase every page, and then write them all again. Each goes on from the version that it had.
+{
+  seq 0 9999 | sed 's/^/erase /'
+  echo "erase $(yes 0 | head -n 1000000 | tr -d '\n')7"
+  echo "erase $(yes 9 | head -n 1000000 | tr -d '\n')"
+  printf '%s\n' list check
+} > in
+{
+  echo "stage ok restored 0"
+  yes "ok 1" | head -n 10000
+  printf '%s\n' "ok 0" "error range" "pages 0" "cues 0 damaged 0"
+} > expected
+expect_run 0
+
+{
+  for first in $(seq 0 50 9950); do echo "write $(entries "$first" $((first + 49)))"; done
+  seq 0 9999 | sed 's/^/get /'
+} > in
+{ echo "stage ok restored 0"; yes "ok 50" | head -n 200; sed 's/^/v2 /' cues; } > expected
+expect_run 0
