@@ -72,6 +72,12 @@ pub fn encode_erasure(erasure: Erasure) -> List<u8> {
 fn decode_erasure(bytes: [u8]) -> Erasure? {
   claim every erasure: Erasure { (result == erasure) == (bytes == erasure_bytes(erasure)) }
 
+  prove every erasure: Erasure {
+    if bytes == erasure_bytes(erasure) { has_erasure_fields_of(bytes, erasure) }
+  } by {
+    erasure_reads_back(erasure)
+  }
+
   if bytes.size != record_size or bytes[15] != '-' { return none }
   erasure = Erasure {
     page: try Page.of(try bytes[0..4].parse_digits(10)),
@@ -165,6 +171,16 @@ pub proof fn a_stage_cut_short_is_not_ok(batch: Batch, bytes: [u8]) {
   require bytes.is_prefix_of(stage_bytes(batch)), bytes != stage_bytes(batch)
 
   claim decode_stage(bytes) is not :ok(_)
+  claim decode_stage(bytes) is not :erasure(_)
+
+  // Where an erasure has its first `-`, there's the first record's kind.
+  if decode_stage(bytes) is :erasure(erasure) {
+    lines_are_in_place(batch)
+    erasure_reads_back(erasure)
+    fields_read_back(batch[0])
+    prove bytes == erasure_stage_bytes(erasure) and bytes[15] == '-'
+    prove bytes[15] == record_bytes(batch[0])[15]
+  }
 
   // Where the shorter batch's END line would begin, there's a digit of the next record's page.
   if decode_stage(bytes) is :ok(shorter) {
@@ -177,12 +193,22 @@ pub proof fn a_stage_cut_short_is_not_ok(batch: Batch, bytes: [u8]) {
   }
 }
 
+// Nor does it take the first part of a staged erasure for anything.
+pub proof fn an_erasure_stage_cut_short_is_not_ok(erasure: Erasure, bytes: [u8]) {
+  require bytes.is_prefix_of(erasure_stage_bytes(erasure)), bytes != erasure_stage_bytes(erasure)
+
+  claim decode_stage(bytes) is :empty | :bad
+}
+
 // R9. If a blot is torn over a slot, or a record over a blot, the slot is left with all of its
 // other bytes or with a `#`. So the tear can't make it empty, or bring an old record back.
 pub proof fn a_slot_with_any_of_a_blot_is_damaged(page: Page, bytes: [u8]) {
   require bytes.has('#')
 
   claim decode_slot(page, bytes) is :damaged
+
+  prove decode_slot(page, bytes) is not :erased(_)
+  prove decode_slot(page, bytes) is not :valid(_)
 }
 
 // The claims' terms. They take their numbers from SPEC.md, and not from the code that they judge.
@@ -291,6 +317,20 @@ proof fn fields_read_back(record: Record) {
   number_reads_back(record.entry.target, 3)
   number_reads_back(record.entry.value, 5)
   number_reads_back(record.entry.fade, 6)
+}
+
+spec fn has_erasure_fields_of(bytes: [u8], erasure: Erasure) -> Bool {
+  bytes.size == 43
+    and bytes[0..4].parse_digits(10) == erasure.page
+    and bytes[5..14].parse_digits(10) == erasure.version
+    and bytes[15] == '-'
+}
+
+proof fn erasure_reads_back(erasure: Erasure) {
+  claim has_erasure_fields_of(erasure_bytes(erasure), erasure)
+
+  number_reads_back(erasure.page, 4)
+  number_reads_back(erasure.version, 9)
 }
 
 spec fn has_lines_of(bytes: [u8], records: [Record]) -> Bool {

@@ -236,6 +236,60 @@ pub fn Store.repair(edit self, entries: [Entry]) {
 // Takes the cue off the page durably, and returns whether there was one. If the page is damaged, it
 // fails with `rules.Refusal.damaged`.
 pub fn Store.erase(edit self, page: Page) -> Bool {
+  // Unless the disk fails, it refuses just a damaged page, and says truly whether there was a cue.
+  claim every pages: List<u8> {
+    if io.holds(@pages.name, pages) and not has_io_failed() and not old @needs_recovery {
+      if layout.page_in(pages, page) is :damaged {
+        fails rules.Refusal(given) and given is :damaged
+      } else {
+        succeeds and result == (layout.page_in(pages, page) is :valid(_))
+      }
+    }
+  }
+
+  // R12: once it has read the slot, it takes the steps of R6 in turn, and no others. The erasure
+  // has the version of the cue that the file holds (P8).
+  claim never uses files except [io.File.read_at, io.File.resize, io.File.write_at, io.File.sync]
+  claim before io.File.read_at(_, _, _) { is_untouched() }
+  claim before io.File.resize(file, size) {
+    is_untouched() and identical(file, old @stage) and size == 0
+  }
+
+  claim before io.File.write_at(file, at, bytes) {
+    not has_io_failed() and every pages: List<u8> {
+      if io.holds(old @pages.name, pages) {
+        layout.slot_in(pages, page) is :valid(record)
+          and is_next_erase_write(
+            old self,
+            Erasure { page, version: record.version },
+            file,
+            at,
+            bytes,
+          )
+      }
+    }
+  }
+
+  claim before io.File.sync(file) { is_next_sync(old self, 1, 0, file) }
+
+  // It only reports a cue once it has taken every step. A refusal or an empty page takes none.
+  claim if succeeds { not has_io_failed() }
+  claim if succeeds {
+    if result { io.File.sync.calls.size == 2 } else { is_untouched() }
+  }
+
+  claim if fails rules.Refusal(_) { is_untouched() }
+
+  // The harm (P8): whatever it writes to `pages` lies inside the page's own slot, and it doesn't
+  // touch that until the stage is safe on the disk.
+  claim before io.File.write_at(file, at, bytes) {
+    identical(file, old @stage) or (at == 43 * page and bytes.size == 43 and is_synced(old @stage))
+  }
+
+  // As with a write, nothing follows an erase that stopped partway.
+  claim @needs_recovery == (old @needs_recovery or (fails and not is_untouched()))
+  claim if old @needs_recovery { fails NeedsRecovery and is_untouched() }
+
   if @needs_recovery { fail NeedsRecovery {} }
   slot = @read_slot(page)
   if slot is :damaged { fail rules.Refusal.damaged }
@@ -626,6 +680,27 @@ spec fn is_next_write(
       and syncs_since(blots) > 0
       and next < batch.size
       and is_slot_write(store, batch[next], file, at, bytes)
+  }
+}
+
+// R12. The first write puts the erasure in the emptied stage. Once that's synced, the second and
+// last puts it in its slot.
+spec fn is_next_erase_write(
+  store: Store,
+  erasure: Erasure,
+  file: io.File,
+  at: Int,
+  bytes: [u8],
+) -> Bool {
+  if io.File.write_at never called {
+    io.File.resize returned _
+      and identical(file, store.stage)
+      and at == 0
+      and bytes == layout.erasure_stage_bytes(erasure)
+  } else {
+    io.File.sync returned _
+      and io.File.write_at.calls.size == 1
+      and is_erasure_write(store, erasure, file, at, bytes)
   }
 }
 
