@@ -54,6 +54,29 @@ If a repair is interrupted, run `check`, and send it again if its pages are stil
 A slot that has been wiped to zeros is empty and not damaged, so compare the count of cues with your
 list's too. Use `write` to put such a cue back.
 
+## Erasing a cue
+When a cue is dropped from the show, `erase` empties its page. This goes on from the folder above:
+
+    $ printf 'erase 7\nget 7\nlist\nerase 7\n' | tmp/main tmp/show
+    stage ok restored 0
+    ok 1
+    empty
+    pages 1: 2:M:3:4500:8000
+    ok 0
+
+`ok 0` means that the page was already empty. A damaged page is refused, so repair it first. If an
+erase is interrupted, just send it again. Keep a new `list` afterwards, or the old one's cue will
+look as if it had been wiped.
+
+The cue number can be used again. Its version carries on from the erased cue's:
+
+    $ printf 'write 7:M:4:100:0\nget 7\n' | tmp/main tmp/show
+    stage ok restored 0
+    ok 1
+    v3 7:M:4:100:0
+
+A driver or library from before `erase` was added shows an erased page as `damaged`.
+
 ## Using the library
 The library is src/store.stet. This program, saved in src/, prints `v1 7:L:12:255:3000`:
 
@@ -68,11 +91,12 @@ The library is src/store.stet. This program, saved in src/, prints `v1 7:L:12:25
 
 `cues.list(0, 9999)` gives each page that isn't empty with its slot, `cues.check()` gives the count
 of cues and the damaged pages, and `cues.repair(entries)` is called as `write` is.
+`cues.erase(7)` returns whether the page had a cue.
 
-A refused batch or a backward range fails with a `rules.Refusal`, and a disk failure with an
-`io.Error`. After a write or a repair has stopped partway, `get`, `list`, `check`, `write` and
-`repair` fail with `NeedsRecovery` until you open the folder again. Before you do that after an
-`io.Error`, see the first limit below.
+A refused batch or erase, or a backward range, fails with a `rules.Refusal`, and a disk failure with
+an `io.Error`. After a write, a repair or an erase has stopped partway, `get`, `list`, `check`,
+`write`, `repair` and `erase` fail with `NeedsRecovery` until you open the folder again. Before you
+do that after an `io.Error`, see the first limit below.
 
 ## Limits
 ### After `storage`, power the controller off and on
@@ -91,8 +115,8 @@ and no write that was answered `ok` is lost. Use `get` to see whether the batch 
 If `storage` comes back, do the same again. Once the folder has been opened, it's too late to rely
 on a power cycle: do one anyway, then check the cues, and send again any that are wrong.
 
-All of this goes for a repair too. And even with the power cycle, some disks leave junk in the space
-that `pages` had just gained, so empty pages near the batch may read as `damaged`.
+All of this goes for a repair or an erase too. And even with the power cycle, some disks leave junk
+in the space that `pages` had just gained, so empty pages near the batch may read as `damaged`.
 
 This was checked on a simulated disk, and not on a real one that was failing.
 
@@ -100,12 +124,12 @@ This was checked on a simulated disk, and not on a real one that was failing.
 A damaged page's version can't be trusted, so recovery repairs it from `stage` without knowing which
 was newer. The page then shows an older cue with no warning, and its next write gets a version
 number that has been used before. It takes all of these together:
-1. `stage` holds a whole batch that has the page, but is older than the page's last write. Ordinary
-   writes, kills and power cuts never leave that. It comes from `hold` and `rewind`, from putting
-   back an old copy of `stage`, or from a disk that lost a write to it, as after a failed sync with
-   no power cycle.
+1. `stage` holds a whole batch that has the page, but is older than the page's last write or erase.
+   Ordinary commands, kills and power cuts never leave that. It comes from `hold` and `rewind`, from
+   putting back an old copy of `stage`, or from a disk that lost a write to it, as after a failed
+   sync with no power cycle.
 2. That page's slot is damaged or wiped, by `flip` or by the disk.
-3. The folder is opened before another write has replaced `stage`.
+3. The folder is opened before another write, repair or erase has replaced `stage`.
 
 For example, write page 1, `hold`, write it again, `rewind`, `flip 1` and reopen. Page 1 is back at
 its version 1, and the next write makes a second version 2.
@@ -115,46 +139,58 @@ at version 1, so recovery takes the old cue for the newer one whenever its versi
 copies it over the repair and any writes since. For example, write page 1 twice, `hold`, `flip 1`,
 repair it, `rewind` and reopen. Page 1 is back at its old version 2.
 
+An old `stage` that holds an erase does the same in both cases, but leaves the page empty. Over a
+repair, it does so even if the versions are equal.
+
 So if `stage` may be old and the driver starts with `restored` above 0, compare a `list` with the
-one that you kept. `check` won't show it, as the old cue is valid.
+one that you kept. `check` won't show it, as the page isn't damaged.
 
 ## What's proved
-- **The formats (R1 to R4).** Records and stages are written as exactly the spec's bytes. A slot is
-  empty exactly when it's all zeros, and valid exactly when it holds a record for its own page. A
-  stage is `ok` exactly when it holds a whole batch, and one that's cut short never is, whatever its
-  checksum.
+- **The formats (R1 to R4, and R11).** Records, erasures and stages are written as exactly the
+  spec's bytes. A slot is empty exactly when it's all zeros, and valid or erased exactly when it
+  holds a record or an erasure for its own page. A stage is `ok` exactly when it holds a whole batch
+  or erasure, and one that's cut short never is, whatever its checksum.
 - **P1.** The restore decision allows a copy exactly when the slot is empty, damaged or of a lower
-  version, so it never lowers a valid slot's version number.
+  version, or when an erasure meets the cue of its own version. So it never lowers a valid or erased
+  slot's version number, and never puts a cue back over its own erasure.
 - **P2 and R5.** Unless the disk has failed, a write is refused exactly when one of `range`,
   `duplicate`, `damaged` and `full` applies to its entries and their own slots in the file, and it
   names the first. A refusal changes neither file. Otherwise the write succeeds, and each entry gets
-  one record, a version above its slot's. The same holds of a repair, with `intact` in place of
-  `damaged`. A damaged or empty slot's record gets version 1, and no other does (P6).
+  one record, a version above its slot's, even if that's erased. The same holds of a repair, with
+  `intact` in place of `damaged`. A damaged or all-zero slot's record gets version 1, and no other
+  does (P6).
 - **A write (R6)** empties `stage`, writes the whole batch there and syncs it, writes each record to
   its own slot in ascending order, and syncs `pages`. It changes the files in no other way, and only
   succeeds if all of that did. If it stops partway, that store refuses every `get`, `list`,
-  `check`, `write` and `repair`.
+  `check`, `write`, `repair` and `erase`.
 - **A repair (R9)** first blots out just the damaged slots that it names, and syncs `pages`. All
   that's said of a write then holds of it. It writes to no slot that it doesn't name (P6). A slot
   that holds any byte of a blot is damaged.
-- **Recovery (R7)** syncs an `ok` stage, then copies exactly the records that P1 allows, each once
-  and to its own slot, and counts them. It writes nothing else, never alters `stage`, and only
-  succeeds once it has synced `pages`. Only the disk can make it fail, and `open` always runs it.
+- **An erase (R12).** Unless the disk has failed, it's refused exactly when the page is damaged, and
+  otherwise says truly whether there was a cue. If there wasn't, or it's refused, it changes neither
+  file. If there was, it takes a write's steps with an erasure of that cue's version, and writes to
+  no other slot (P8). If it stops partway, the store refuses the same calls as after a write.
+- **Recovery (R7)** syncs an `ok` stage, then copies exactly the records or the erasure that P1
+  allows, each once and to its own slot, and counts them. It writes nothing else, never alters
+  `stage`, and only succeeds once it has synced `pages`. Only the disk can make it fail, and `open`
+  always runs it.
 - **`get` (R8)** gives what the page's own slot holds, whatever the others do, and changes nothing.
+  It shows an erased slot as empty.
 - **`list` and `check` (R10)** find in each slot just what `get` would, and change nothing. `list`
   gives each page in its range that isn't empty, once and in order. `check` counts the valid ones
   among all 10,000, and names the damaged ones in order.
 - **The drills** `cut`, `flip` and `rewind` sync what they write. `flip` writes only its slot's
   first byte, `rewind` only to `stage`, and `hold` nothing.
 - **The driver** changes the files only through the library, and not for a blank or refused line.
-  It only acknowledges a write or a repair once the library has stored the entries that were parsed.
+  It only acknowledges a write or a repair once the library has stored the entries that were parsed,
+  and an erase once the library has erased the page that was parsed or found it empty.
   A line that it has found to lack its LF is never run, and is refused as `unfinished` unless it's
   only spaces.
 - No bytes can cause a panic in the code that parses commands, slots and stages.
 
 ## Where the proofs stop
 - They're about the file calls that one operation makes. That a write reads back, and that a sync
-  makes it outlast a power cut, is up to the disk. So P3 to P5 are only tested.
+  makes it outlast a power cut, is up to the disk. So P3 to P5 and P7 are only tested.
 - What they say of a file's contents assumes that nothing else changes it during the operation.
 - They take `pages` and `stage` to be two files. `open` checks that, and the check is only tested.
 - The checksum is proved to be the standard library's CRC-32. That this is R2's is only tested.
@@ -169,6 +205,9 @@ one that you kept. `check` won't show it, as the old cue is valid.
   power cut at each file operation, including those of recovery. It's tried with and without a copy
   of the damaged pages in the stage, and each of its syncs is made to fail. A one-page repair is
   torn at every byte with the damage at every byte. The built driver is killed at random.
+- **P7.** An erase is torn at every byte, and meets a kill or a power cut at each file operation,
+  including those of recovery. It's tried with and without a copy of the cue in the stage, and each
+  of its syncs is made to fail. The built driver is killed at random.
 - **A power cycle after a failed sync.** Each sync of a write, of recovery and of making the folder
   is made to fail in turn. After a power cycle the batch is whole or absent, and earlier and later
   writes outlast a further power cut.
@@ -180,4 +219,4 @@ one that you kept. `check` won't show it, as the old cue is valid.
   against a plain model of the spec. So are which drill a command runs, where `cut` stops, and the
   bytes that the drills write.
 - Links out of the folder, input that can't be read and output that's lost, on the built driver.
-- Size: all 10,000 pages, valid or damaged, full batches, and lines of several megabytes.
+- Size: all 10,000 pages, valid, damaged or erased, full batches, and lines of several megabytes.
