@@ -11,7 +11,8 @@ erased at version 999999999 is still `full`, the one case where it's refused and
 1. A scene is never half changed. After a kill or a power cut in a write, a repair or a recovery, a
    batch is there wholly or not at all. A torn repair never leaves a damaged page's old cue beside
    the rest of the new scene.
-2. A write, a repair or an erase that was answered `ok` is never lost. So an erased cue is still gone
+2. A write, a repair or an erase that was answered `ok` is never lost. So an erased cue is still
+   gone
    after reopening, even after a kill or a power cut.
 3. Recovery never replaces a valid cue with an older one, or erases a cue that was written after the
    erase, and a second recovery restores nothing.
@@ -51,7 +52,8 @@ Rules 1, 2, 3 and 5 have two limits, which README.md explains:
 - `cut` prints `cut` and exits 3 even if BYTES is enough for the whole write. `cut 0` still empties
   the stage, and so does a `cut` of a repair that runs out of bytes before it reaches the stage.
 - If a repair is stopped before it empties the stage, recovery still copies from the earlier batch.
-  A damaged page that's in that batch goes back to what it was, as if the repair had never been sent.
+  A damaged page that's in that batch goes back to what it was, as if the repair had never been
+  sent.
 - `cut`, `flip` and `rewind` sync what they write.
 - Each answer is written out before the next command begins.
 - The argument is always the folder, even if it's `--help`. Missing folders above it are created.
