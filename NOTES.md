@@ -12,8 +12,7 @@ erased at version 999999999 is still `full`, the one case where it's refused and
    batch is there wholly or not at all. A torn repair never leaves a damaged page's old cue beside
    the rest of the new scene.
 2. A write, a repair or an erase that was answered `ok` is never lost. So an erased cue is still
-   gone
-   after reopening, even after a kill or a power cut.
+   gone after reopening, even after a kill or a power cut.
 3. Recovery never replaces a valid cue with an older one, or erases a cue that was written after the
    erase, and a second recovery restores nothing.
 4. A refused command changes nothing, and a good batch is never refused.
