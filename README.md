@@ -146,34 +146,37 @@ So if `stage` may be old and the driver starts with `restored` above 0, compare 
 one that you kept. `check` won't show it, as the page isn't damaged.
 
 ## What's proved
+The R and P numbers are SPEC.md's rules and promises. That cues survive a kill or a power cut is
+only tested: see the next two sections.
+
 - **The formats (R1 to R4, and R11).** Records, erasures and stages are written as exactly the
   spec's bytes. A slot is empty exactly when it's all zeros, and valid or erased exactly when it
   holds a record or an erasure for its own page. A stage is `ok` exactly when it holds a whole batch
   or erasure, and one that's cut short never is, whatever its checksum.
-- **P1.** The restore decision allows a copy exactly when the slot is empty, damaged or of a lower
-  version, or when an erasure meets the cue of its own version. So it never lowers a valid or erased
-  slot's version number, and never puts a cue back over its own erasure.
-- **P2 and R5.** Unless the disk has failed, a write is refused exactly when one of `range`,
-  `duplicate`, `damaged` and `full` applies to its entries and their own slots in the file, and it
-  names the first. A refusal changes neither file. Otherwise the write succeeds, and each entry gets
-  one record, a version above its slot's, even if that's erased. The same holds of a repair, with
-  `intact` in place of `damaged`. A damaged or all-zero slot's record gets version 1, and no other
-  does (P6).
+- **Refusals (P2).** The library refuses a write exactly when `range`, `duplicate`, `damaged` or
+  `full` applies, and names the first. A repair is the same, with `intact` in place of `damaged`.
+  An erase is refused exactly when the page is damaged. A refusal changes neither file. Every other
+  write, repair or erase succeeds, unless the disk fails or an earlier one stopped partway.
+- **Versions (R5, P6).** A write or a repair stores one record for each entry, and raises its page's
+  version by one, even if the page was erased. Only a damaged or all-zero slot starts at version 1.
 - **A write (R6)** empties `stage`, writes the whole batch there and syncs it, writes each record to
   its own slot in ascending order, and syncs `pages`. It changes the files in no other way, and only
-  succeeds if all of that did. If it stops partway, that store refuses every `get`, `list`,
+  succeeds if all of that did.
+- **A repair (R9, P6)** first blots out the damaged slots that it names with `#`, and syncs `pages`.
+  It then takes a write's steps. It writes to no slot that it doesn't name. A slot with any `#` in
+  it reads as damaged.
+- **An erase (R12, P8)** says whether the page had a cue. If it had none, neither file changes.
+  Otherwise it takes a write's steps to store an erasure, which keeps the cue's version. It writes
+  to no other slot.
+- **After a write, a repair or an erase stops partway,** that store refuses every `get`, `list`,
   `check`, `write`, `repair` and `erase`.
-- **A repair (R9)** first blots out just the damaged slots that it names, and syncs `pages`. All
-  that's said of a write then holds of it. It writes to no slot that it doesn't name (P6). A slot
-  that holds any byte of a blot is damaged.
-- **An erase (R12).** Unless the disk has failed, it's refused exactly when the page is damaged, and
-  otherwise says truly whether there was a cue. If there wasn't, or it's refused, it changes neither
-  file. If there was, it takes a write's steps with an erasure of that cue's version, and writes to
-  no other slot (P8). If it stops partway, the store refuses the same calls as after a write.
-- **Recovery (R7)** syncs an `ok` stage, then copies exactly the records or the erasure that P1
-  allows, each once and to its own slot, and counts them. It writes nothing else, never alters
-  `stage`, and only succeeds once it has synced `pages`. Only the disk can make it fail, and `open`
-  always runs it.
+- **What recovery copies (P1).** It copies a staged cue or erasure exactly when the slot is all
+  zeros, damaged or of a lower version. It also copies an erasure over the cue of the same version.
+  So it never lowers a valid or erased slot's version, and never puts a cue back over its own
+  erasure. A higher version isn't always a newer cue, though: see the limit on old stages above.
+- **Recovery's steps (R7).** It syncs an `ok` stage, makes each of those copies once, to its own
+  slot, and counts them. It writes nothing else, never alters `stage`, and only succeeds once it has
+  synced `pages`. Only the disk can make it fail, and `open` always runs it.
 - **`get` (R8)** gives what the page's own slot holds, whatever the others do, and changes nothing.
   It shows an erased slot as empty.
 - **`list` and `check` (R10)** find in each slot just what `get` would, and change nothing. `list`
@@ -182,20 +185,20 @@ one that you kept. `check` won't show it, as the page isn't damaged.
 - **The drills** `cut`, `flip` and `rewind` sync what they write. `flip` writes only its slot's
   first byte, `rewind` only to `stage`, and `hold` nothing.
 - **The driver** changes the files only through the library, and not for a blank or refused line.
-  It only acknowledges a write or a repair once the library has stored the entries that were parsed,
-  and an erase once the library has erased the page that was parsed or found it empty.
-  A line that it has found to lack its LF is never run, and is refused as `unfinished` unless it's
-  only spaces.
+  It only acknowledges a write, a repair or an erase once the library has done it. A line that it
+  has found to lack its LF is never run, and is refused as `unfinished` unless it's only spaces.
 - No bytes can cause a panic in the code that parses commands, slots and stages.
 
 ## Where the proofs stop
-- They're about the file calls that one operation makes. That a write reads back, and that a sync
-  makes it outlast a power cut, is up to the disk. So P3 to P5 and P7 are only tested.
+- They're about the file calls that one operation makes. It's up to the disk that a write reads
+  back, that a sync makes it outlast a power cut, and that a torn write spares the slots beside it.
+  So P3 to P5 and P7 are only tested.
 - What they say of a file's contents assumes that nothing else changes it during the operation.
 - They take `pages` and `stage` to be two files. `open` checks that, and the check is only tested.
 - The checksum is proved to be the standard library's CRC-32. That this is R2's is only tested.
-- The driver's proofs begin with a line that has been read, and end before its reply is turned into
-  text. They don't say that the line is parsed rightly.
+- The rules on refusals are proved of the library. That the driver runs every good command, and
+  gives the right error for a bad one, is only tested. So are reading a line, parsing it and
+  printing its answer.
 
 ## What's only tested
 - **P3 and P4.** On a simulated disk, a 13-page batch is torn at every byte, and meets a kill or a
