@@ -104,7 +104,7 @@ pub fn disk_after_killed_open(changes: Int) -> FakeDisk? {
 }
 
 // After this many changes, a write has written all of its stage.
-const changes_to_stage = 2
+pub const changes_to_stage = 2
 
 test "a write is killed at any point, and then so is recovery, and the next one finishes it" {
   changes = each(0..changes_in_write)
