@@ -2,9 +2,9 @@
 import io
 import system { FakeDisk }
 import ./crashes { changes_to_stage }
-import ./cue { Entry }
+import ./cue { Entry, Page }
 import ./samples { light }
-import ./store { Store }
+import ./store { Listed, Store }
 
 with Fs, Disk, FileInfo, FileControl = FakeDisk.new()
 
@@ -38,4 +38,101 @@ test "a second power cut doesn't bring back the batch that the first one lost" {
 
   lose_power_before_stage_is_synced(last_scene, each(0..12))
   expect [first_scene, last_scene].has(entries_after_recovery())
+}
+
+type Change = write(List<Entry>) | repair(List<Entry>) | erase(Page)
+
+fn send(edit cues: Store, change: Change) {
+  match change {
+    :write(entries) => cues.write(entries)
+    :repair(entries) => cues.repair(entries)
+    :erase(page) => _ = cues.erase(page)
+  }
+}
+
+type Folder { pages: List<u8>, stage: List<u8> }
+
+fn read_folder() -> Folder {
+  Folder { pages: io.read("d/pages"), stage: io.read("d/stage") }
+}
+
+fn disk_with(folder: Folder) -> FakeDisk {
+  var disk = FakeDisk.new()
+  disk.write_file("d/pages", folder.pages)
+  disk.write_file("d/stage", folder.stage)
+  disk
+}
+
+fn scene_in(folder: Folder) -> List<Listed> {
+  with Fs, Disk, FileInfo, FileControl = disk_with(folder) { open_store().list(0, 14) }
+}
+
+fn scene_after(folder: Folder, change: Change) -> List<Listed> {
+  with Fs, Disk, FileInfo, FileControl = disk_with(folder) {
+    var cues = open_store()
+    send(edit cues, change)
+    cues.list(0, 14)
+  }
+}
+
+// What the folder may hold if the power fails in the change, at any point before its stage is safe.
+fn folders_after_power_cut(folder: Folder, change: Change) -> Set<Folder> {
+  var found = Set<Folder>()
+  for changes in 1..=changes_to_stage {
+    // The write of the stage can be torn in far more ways than the steps before it.
+    for seed in 0..(if changes == changes_to_stage { 24 } else { 4 }) {
+      with Fs, Disk, FileInfo, FileControl = disk_with(folder) {
+        var cues = open_store()
+        Disk.power_loss_after = changes
+        expect send(edit cues, change) fails io.Error { .. }
+        Disk.restart(seed)
+        found.add(read_folder())
+      }
+    }
+  }
+
+  found
+}
+
+// Each folder in which a change is absent is the start of another round, until no new one turns up.
+test "after any run of power cuts, a folder shows its old scene or the last change that was sent" {
+  set_time_limit(120s)
+  open_store().write(first_scene)
+  is_repair = each(false, true)
+  if is_repair { open_store().flip(14) }
+  changes = [Change.erase(0)] + [abandoned_scene, last_scene].map(entries => {
+    if is_repair { Change.repair(entries + [light(14)]) } else { Change.write(entries) }
+  })
+
+  var folders: List<Folder> = [read_folder()], done = 0
+  old_scene = scene_in(folders[0])
+  while done < folders.size {
+    for change in changes {
+      new_scene = scene_after(folders[0], change)
+      for folder in folders_after_power_cut(folders[done], change) {
+        scene = scene_in(folder)
+        expect scene == old_scene or scene == new_scene
+        if scene == old_scene { folders.push_unique(folder) }
+      }
+    }
+
+    done += 1
+  }
+
+  expect folders.size > 10
+}
+
+// So a kill leaves nothing that a later power cut could bring to light.
+test "whatever reopening finds after a kill is on the disk" {
+  var cues = open_store()
+  cues.write(first_scene)
+  cues.flip(14)
+  Disk.snapshot_at = each(0..25)
+  send(edit cues, each(Change.write(last_scene), :repair(last_scene + [light(14)]), :erase(0)))
+  with Fs, Disk, FileInfo, FileControl = Disk.at_snapshot() {
+    _ = open_store()
+    found = read_folder()
+    Disk.restart(each(0..4))
+    expect read_folder() == found
+  }
 }

@@ -15,6 +15,10 @@ pub type Store {
 
   held: List<u8> = [],  // for the drills `hold` and `rewind`
 }
+  // No stage can be torn into the remains of another, as those are gone from the disk by then.
+  claim every pub method {
+    before io.File.write_at(file, _, _) { identical(file, old @pages) or is_emptied(file) }
+  }
 
 // A write, a repair or an erase stopped partway, and the folder has to be opened again. Until then
 // a read could show half a scene, and a write would truncate the only whole copy of it.
@@ -644,6 +648,13 @@ spec fn are_writes_synced() -> Bool {
 
 spec fn are_truncations_synced() -> Bool {
   after io.File.resize(file, _) returned _ { is_synced(file) }
+}
+
+spec fn is_emptied(file: io.File) -> Bool {
+  are_truncations_synced()
+    and last io.File.resize(emptied, size) returned _
+    and identical(emptied, file)
+    and size == 0
 }
 
 spec fn is_synced(file: io.File) -> Bool {
