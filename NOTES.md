@@ -27,8 +27,10 @@ erased at version 999999999 is still `full`, the one case where it's refused and
 10. An erase that's interrupted leaves its page, on reopening, with its cue or empty, and never
     damaged.
 11. An erase changes no other page.
+12. However many kills and power cuts there are, a batch that reopening showed as absent never
+    appears unless it's sent again.
 
-Rules 1, 2, 3 and 5 have two limits, which README.md explains:
+Rules 1, 2, 3, 5 and 12 have two limits, which README.md explains:
 - After a failed sync, they hold only if the controller is powered off and on before the folder is
   opened again.
 - Recovery copies even a stale stage over a damaged slot (R7). That brings back the page's older

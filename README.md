@@ -159,9 +159,9 @@ only tested: see the next two sections.
   write, repair or erase succeeds, unless the disk fails or an earlier one stopped partway.
 - **Versions (R5, P6).** A write or a repair stores one record for each entry, and raises its page's
   version by one, even if the page was erased. Only a damaged or all-zero slot starts at version 1.
-- **A write (R6)** empties `stage`, writes the whole batch there and syncs it, writes each record to
-  its own slot in ascending order, and syncs `pages`. It changes the files in no other way, and only
-  succeeds if all of that did.
+- **A write (R6)** empties `stage` and syncs it, writes the whole batch there and syncs it again,
+  writes each record to its own slot in ascending order, and syncs `pages`. It changes the files in
+  no other way, and only succeeds if all of that did.
 - **A repair (R9, P6)** first blots out the damaged slots that it names with `#`, and syncs `pages`.
   It then takes a write's steps. It writes to no slot that it doesn't name. A slot with any `#` in
   it reads as damaged.
@@ -174,7 +174,7 @@ only tested: see the next two sections.
   zeros, damaged or of a lower version. It also copies an erasure over the cue of the same version.
   So it never lowers a valid or erased slot's version, and never puts a cue back over its own
   erasure. A higher version isn't always a newer cue, though: see the limit on old stages above.
-- **Recovery's steps (R7).** It syncs an `ok` stage, makes each of those copies once, to its own
+- **Recovery's steps (R7).** It syncs `stage`, makes each of those copies once, to its own
   slot, and counts them. It writes nothing else, never alters `stage`, and only succeeds once it has
   synced `pages`. Only the disk can make it fail, and `open` always runs it.
 - **`get` (R8)** gives what the page's own slot holds, whatever the others do, and changes nothing.
@@ -192,7 +192,7 @@ only tested: see the next two sections.
 ## Where the proofs stop
 - They're about the file calls that one operation makes. It's up to the disk that a write reads
   back, that a sync makes it outlast a power cut, and that a torn write spares the slots beside it.
-  So P3 to P5 and P7 are only tested.
+  So P3 to P5, P7 and P9 are only tested.
 - What they say of a file's contents assumes that nothing else changes it during the operation.
 - They take `pages` and `stage` to be two files. `open` checks that, and the check is only tested.
 - The checksum is proved to be the standard library's CRC-32. That this is R2's is only tested.
@@ -211,6 +211,9 @@ only tested: see the next two sections.
 - **P7.** An erase is torn at every byte, and meets a kill or a power cut at each file operation,
   including those of recovery. It's tried with and without a copy of the cue in the stage, and each
   of its syncs is made to fail. The built driver is killed at random.
+- **P9.** The power is cut again and again as two long batches that begin alike, and an erase, are
+  staged, until that leaves no folder that hasn't been seen. The batches are tried as writes and as
+  repairs. After a kill at each file operation, what reopening finds outlasts a power cut.
 - **A power cycle after a failed sync.** Each sync of a write, of recovery and of making the folder
   is made to fail in turn. After a power cycle the batch is whole or absent, and earlier and later
   writes outlast a further power cut.

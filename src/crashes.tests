@@ -2,7 +2,6 @@
 import io
 import system { FakeDisk }
 import ./cue { Entry, Slot }
-import ./layout
 import ./samples { light, light_record }
 import ./store { Store }
 
@@ -54,9 +53,9 @@ fn write_batch(edit cues: Store) -> Bool {
   true
 }
 
-// A write makes 17 changes: a truncation, the stage, a sync, 13 slots and a sync. A recovery makes
-// fewer than 22.
-const changes_in_write = 17
+// A write makes 18 changes: a truncation, a sync, the stage, a sync, 13 slots and a sync. A
+// recovery makes fewer than 22.
+const changes_in_write = 18
 const changes_in_recovery = 22
 
 test "a write torn at any byte is there exactly if its stage was whole" {
@@ -104,7 +103,7 @@ pub fn disk_after_killed_open(changes: Int) -> FakeDisk? {
 }
 
 // After this many changes, a write has written all of its stage.
-pub const changes_to_stage = 2
+pub const changes_to_stage = 3
 
 test "a write is killed at any point, and then so is recovery, and the next one finishes it" {
   changes = each(0..changes_in_write)
@@ -144,7 +143,7 @@ test "the scene that recovery shows outlasts a power cut in the next write" {
     has_batch = has_batch_after_recovery()
 
     var cues = open_store()
-    Disk.power_loss_after = each(0..4)
+    Disk.power_loss_after = each(0..5)
     expect cues.write([light(300)]) fails io.Error { .. }
     Disk.restart(each(0..8))
     expect has_batch_after_recovery() == has_batch
@@ -199,8 +198,8 @@ fn expect_later_writes_last(has_batch: Bool) {
   for page in later_pages { expect reopened.get(page) == :valid(light_record(page)) }
 }
 
-// A write syncs `stage` and then `pages`.
-const syncs_in_write = 2
+// A write syncs `stage` twice, and then `pages`.
+const syncs_in_write = 3
 
 test "any sync fails in a write, and after a power cycle the batch is whole and nothing is lost" {
   var cues = store_with_old_scene()
@@ -211,21 +210,20 @@ test "any sync fails in a write, and after a power cycle the batch is whole and 
 
   Disk.restart(each(0..20))
   has_batch = has_batch_after_recovery()
-  expect has_batch or syncs == 0
+  expect has_batch or syncs < 2
   expect_later_writes_last(has_batch)
 }
 
-// `open` syncs the names of the folder and its two files, then `stage` if it's ok, and `pages`.
+// `open` syncs the names of the folder and its two files, and then `stage` and `pages`.
 const syncs_in_open = 5
 
 test "any sync fails in recovery, and after a power cycle the batch is whole and nothing is lost" {
   changes = each(0..=changes_in_write)
   with Fs, Disk, FileInfo, FileControl = disk_after_killed_write(changes) {
     if each(false, true) { Disk.restart(1) }  // The write may have met a power cut instead.
-    is_stage_ok = layout.decode_stage(io.read("d/stage")) is :ok(_)
     syncs = each(0..=syncs_in_open)
     has_failed = meets_failed_sync(syncs, each(FailedSync.all), () => { _ = store.open("d") })
-    expect has_failed == (syncs < syncs_in_open - if is_stage_ok { 0 } else { 1 })
+    expect has_failed == (syncs < syncs_in_open)
 
     Disk.restart(each(0..4))
     has_batch = has_batch_after_recovery()
@@ -235,13 +233,13 @@ test "any sync fails in recovery, and after a power cycle the batch is whole and
 }
 
 test "any sync fails as the folder is made or first written, and a power cycle makes it safe" {
-  syncs = each(0..=syncs_in_open - 1 + syncs_in_write)
+  syncs = each(0..=syncs_in_open + syncs_in_write)
   has_failed = meets_failed_sync(syncs, each(FailedSync.all), () => {
     var cues = open_store()
     cues.write([light(1), light(200)])
   })
 
-  expect has_failed == (syncs < syncs_in_open - 1 + syncs_in_write)
+  expect has_failed == (syncs < syncs_in_open + syncs_in_write)
 
   Disk.restart(each(0..8))
   var cues = open_store()
@@ -259,7 +257,7 @@ test "any sync fails as the folder is made or first written, and a power cycle m
 // The next three tests show the losses that README.md warns of, so that its warning stays true.
 test "without a power cycle, a failed sync of pages can lose half a scene and a later write" {
   var cues = store_with_old_scene()
-  expect meets_failed_sync(1, :loses_them, () => cues.write(lights(batch_pages, new_level)))
+  expect meets_failed_sync(2, :loses_them, () => cues.write(lights(batch_pages, new_level)))
 
   var reopened = open_store()
   expect shows_new_scene(reopened)
@@ -274,7 +272,7 @@ test "without a power cycle, a failed sync of pages can lose half a scene and a 
 
 test "without a power cycle, a failed sync of the stage can lose half a scene" {
   var cues = store_with_old_scene()
-  expect meets_failed_sync(0, :loses_them, () => cues.write(lights(batch_pages, new_level)))
+  expect meets_failed_sync(1, :loses_them, () => cues.write(lights(batch_pages, new_level)))
 
   // The power fails as recovery copies from a stage that isn't on the disk.
   Disk.power_loss_after = changes_in_recovery / 2
@@ -287,7 +285,7 @@ test "without a power cycle, a failed sync of the stage can lose half a scene" {
 
 test "without a power cycle, a failed sync can leave a stale stage, to be copied over damage" {
   var cues = store_with_old_scene()
-  expect meets_failed_sync(0, :shows_freed_blocks, () => cues.write(lights(old_pages, new_level)))
+  expect meets_failed_sync(1, :shows_freed_blocks, () => cues.write(lights(old_pages, new_level)))
   expect open_store().get(0) == :valid(light_record(0, 2, new_level))
 
   Disk.restart(0)

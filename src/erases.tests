@@ -44,10 +44,10 @@ fn expect_next_write_lasts() {
   expect open_store().get(dropped) == :valid(light_record(dropped, 3, 9))
 }
 
-// An erase makes 5 changes: a truncation, the stage, a sync, the slot and a sync. A recovery makes
-// fewer than 10.
-const changes_to_stage = 2
-const changes_in_erase = 5
+// An erase makes 6 changes: a truncation, a sync, the stage, a sync, the slot and a sync. A
+// recovery makes fewer than 10.
+const changes_to_stage = 3
+const changes_in_erase = 6
 const changes_in_recovery = 10
 
 // No drill cuts an erase, so this writes what one would have.
@@ -110,7 +110,7 @@ test "an erase that's sent again after a kill outlasts a power cut in the next w
   with Fs, Disk, FileInfo, FileControl = disk_after_killed_erase(each(0..changes_in_erase)) {
     var cues = open_store()
     _ = cues.erase(dropped)
-    Disk.power_loss_after = each(0..4)
+    Disk.power_loss_after = each(0..5)
     expect cues.write([light(300)]) fails io.Error { .. }
     Disk.restart(each(0..8))
     expect is_erased_after_recovery()
@@ -120,15 +120,15 @@ test "an erase that's sent again after a kill outlasts a power cut in the next w
 test "the power fails at any point in a write to an erased page, and the old cue stays gone" {
   var cues = store_with_cue()
   expect cues.erase(dropped)
-  Disk.power_loss_after = each(0..5)
+  Disk.power_loss_after = each(0..6)
   expect cues.write([light(dropped, 9)]) fails io.Error { .. }
   Disk.restart(each(0..20))
   slot = open_store().get(dropped)
   expect slot == :empty or slot == :valid(light_record(dropped, 3, 9))
 }
 
-// An erase syncs `stage` and then `pages`.
-const syncs_in_erase = 2
+// An erase syncs `stage` twice, and then `pages`.
+const syncs_in_erase = 3
 
 test "any sync fails in an erase, and after a power cycle the page has its cue or is empty" {
   var cues = store_with_cue()
@@ -137,6 +137,6 @@ test "any sync fails in an erase, and after a power cycle the page has its cue o
   expect has_failed == (syncs < syncs_in_erase)
 
   Disk.restart(each(0..8))
-  expect is_erased_after_recovery() or syncs == 0
+  expect is_erased_after_recovery() or syncs < 2
   expect_next_write_lasts()
 }

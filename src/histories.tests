@@ -77,10 +77,12 @@ fn scene_after(folder: Folder, change: Change) -> List<Listed> {
 
 // What the folder may hold if the power fails in the change, at any point before its stage is safe.
 fn folders_after_power_cut(folder: Folder, change: Change) -> Set<Folder> {
+  changes_to_blot = if change is :repair(_) { 2 } else { 0 }
+  last_point = changes_to_blot + changes_to_stage
   var found = Set<Folder>()
-  for changes in 1..=changes_to_stage {
+  for changes in 1..=last_point {
     // The write of the stage can be torn in far more ways than the steps before it.
-    for seed in 0..(if changes == changes_to_stage { 24 } else { 4 }) {
+    for seed in 0..(if changes == last_point { 24 } else { 4 }) {
       with Fs, Disk, FileInfo, FileControl = disk_with(folder) {
         var cues = open_store()
         Disk.power_loss_after = changes
@@ -119,7 +121,9 @@ test "after any run of power cuts, a folder shows its old scene or the last chan
     done += 1
   }
 
-  expect folders.size > 10
+  // The seeds tore a stage both ways: one kept just its first sector, and one just its second.
+  expect folders.any(folder => folder.stage.size == 512)
+  expect folders.any(folder => folder.stage.starts_with([0]) and folder.stage.ends_with("\n"))
 }
 
 // So a kill leaves nothing that a later power cut could bring to light.

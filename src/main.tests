@@ -6,6 +6,7 @@ import server/scenarios {
 }
 import ./cue { Record }
 import ./layout
+import ./samples { light_record }
 
 fn with_driver(scene: fn()) { scenarios.run(main, autostart: false, scene) }
 
@@ -86,6 +87,40 @@ test "a cut between two slots is finished by recovery" with scenarios {
     expect_session("stage ok restored 1", [
       ("get 0", "v1 0:L:1:0:0"),
       ("get 9999", "v1 9999:M:512:65535:999999"),
+    ])
+  })
+}
+
+// The entries for this many pages from 0, all at one level.
+fn lights_at(level: Int, count: Size) -> Text {
+  List.filled_by(count, page => "{page}:L:1:{level}:0").join(" ")
+}
+
+test "what's left of an abandoned batch isn't completed by the next one" with scenarios {
+  pages = List.filled_by(13, page => layout.encode_record(light_record(page, 1, 10))).join([])
+  abandoned = layout.encode_stage(
+    List.filled_by(14, page => light_record(page, if page < 13 { 2 } else { 1 }, 20))
+  )
+  old_list = "pages 13: {lights_at(10, 13)}"
+  batch = "{lights_at(20, 12)} 12:L:1:30:0"
+  with_driver(() => {
+    write_file("d/pages", pages)
+    write_file("d/stage", concat([pages[..512], abandoned[512..]]))
+    expect_session(
+      "stage bad restored 0",
+      [("list", old_list), ("erase 13", "ok 0"), ("cut 512 {batch}", "cut")],
+      exit_code: 3,
+    )
+    expect_session("stage bad restored 0", [
+      ("list", old_list),
+      ("get 13", "empty"),
+      ("write {batch}", "ok 13"),
+    ])
+    expect_session("stage ok restored 0", [
+      ("get 11", "v2 11:L:1:20:0"),
+      ("get 12", "v2 12:L:1:30:0"),
+      ("get 13", "empty"),
+      ("check", "cues 13 damaged 0"),
     ])
   })
 }

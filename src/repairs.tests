@@ -110,11 +110,11 @@ fn repair_batch(edit cues: Store) -> Bool {
   true
 }
 
-// A repair makes 11 changes: 2 blots, a sync, a truncation, the stage, a sync, 4 slots and a sync.
-// A recovery makes fewer than 13.
+// A repair makes 12 changes: 2 blots, a sync, a truncation, a sync, the stage, a sync, 4 slots and
+// a sync. A recovery makes fewer than 13.
 const changes_to_blot = 3
-const changes_to_stage = 5
-const changes_in_repair = 11
+const changes_to_stage = 6
+const changes_in_repair = 12
 const changes_in_recovery = 13
 
 test "the power fails at any point in a repair" {
@@ -185,8 +185,8 @@ test "a power cut in a repair never mixes its batch with the old cues that the s
   if changes > changes_to_stage { expect listed == new_scene() }
 }
 
-// A repair syncs `pages`, `stage` and `pages` again.
-const syncs_in_repair = 3
+// A repair syncs `pages`, `stage` twice and `pages` again.
+const syncs_in_repair = 4
 
 test "any sync fails in a repair, and after a power cycle it's whole or can be sent again" {
   var cues = store_with_damage(each(Damage.all))
@@ -196,11 +196,11 @@ test "any sync fails in a repair, and after a power cycle it's whole or can be s
 
   // As in a write, this kind of disk may show the old stage's bytes at the start of the block that
   // `pages` has just gained for page 200.
-  junk_pages: List<Int> = if kind is :shows_freed_blocks and syncs == 2 { [190, 191] } else { [] }
+  junk_pages: List<Int> = if kind is :shows_freed_blocks and syncs == 3 { [190, 191] } else { [] }
 
   Disk.restart(each(0..8))
   if not has_batch_after_recovery(junk_pages) {
-    expect syncs < 2
+    expect syncs < 3
     var reopened = open_store()
     reopened.repair(batch)
   }

@@ -16,7 +16,7 @@ pub type Store {
   held: List<u8> = [],  // for the drills `hold` and `rewind`
 }
   // No stage can be torn into the remains of another, as those are gone from the disk by then.
-  claim every pub method {
+  claim every pub method except [hold] {
     before io.File.write_at(file, _, _) { identical(file, old @pages) or is_emptied(file) }
   }
 
@@ -160,7 +160,7 @@ pub fn Store.write(edit self, entries: [Entry]) {
   claim before io.File.sync(file) { is_next_sync(old self, entries.size, 0, file) }
 
   // It only succeeds once it has taken every step, and a refusal takes none.
-  claim if succeeds { io.File.sync.calls.size == 2 and not has_io_failed() }
+  claim if succeeds { io.File.sync.calls.size == 3 and not has_io_failed() }
   claim if succeeds {
     last io.File.sync(file) returned _ and identical(file, @pages)
   }
@@ -220,7 +220,7 @@ pub fn Store.repair(edit self, entries: [Entry]) {
   }
 
   // It only succeeds once it has taken every step, and a refusal takes none.
-  claim if succeeds { io.File.sync.calls.size == 3 and not has_io_failed() }
+  claim if succeeds { io.File.sync.calls.size == 4 and not has_io_failed() }
   claim if fails rules.Refusal(_) { is_untouched() }
 
   // The harm (P6): whatever it writes to `pages` lies inside the slot of a page that it names.
@@ -279,7 +279,7 @@ pub fn Store.erase(edit self, page: Page) -> Bool {
   // It only reports a cue once it has taken every step. A refusal or an empty page takes none.
   claim if succeeds { not has_io_failed() }
   claim if succeeds {
-    if result { io.File.sync.calls.size == 2 } else { is_untouched() }
+    if result { io.File.sync.calls.size == 3 } else { is_untouched() }
   }
 
   claim if fails rules.Refusal(_) { is_untouched() }
@@ -287,7 +287,7 @@ pub fn Store.erase(edit self, page: Page) -> Bool {
   // The harm (P8): whatever it writes to `pages` lies inside the page's own slot, and it doesn't
   // touch that until the stage is safe on the disk.
   claim before io.File.write_at(file, at, bytes) {
-    identical(file, old @stage) or (at == 43 * page and bytes.size == 43 and is_synced(old @stage))
+    identical(file, old @stage) or (at == 43 * page and bytes.size == 43 and is_staged(old @stage))
   }
 
   // As with a write, nothing follows an erase that stopped partway.
@@ -358,7 +358,9 @@ pub fn Store.rewind(self) {
 fn Store.write_at_most(edit self, entries: [Entry], mode: Mode, max_bytes: Size) {
   // No slot is touched until the stage is synced, and every slot that's written is then synced.
   claim before Store.write_slot(_, _, _) {
-    last io.File.sync(file) returned _ and identical(file, old @stage)
+    (identical(old @pages, old @stage) or is_staged(old @stage))
+      and last io.File.sync(file) returned _
+      and identical(file, old @stage)
   }
 
   claim if succeeds {
@@ -386,6 +388,7 @@ fn Store.write_at_most(edit self, entries: [Entry], mode: Mode, max_bytes: Size)
   bytes_left -= staged.size
   for at, record in batch {
     invariant not has_io_failed()
+    invariant identical(@pages, @stage) or is_staged(@stage)
     invariant io.File.write_at.calls.size == blots + 1 + at
       and bytes_left == max_bytes - 43 * damaged.size - staged.size - 43 * at
 
@@ -412,7 +415,7 @@ fn Store.blot_out(self, damaged: [Page], max_bytes: Size) {
   @pages.sync()
 }
 
-// R7. The run that left the files may have been killed before either of its syncs.
+// R7. The run that left the files may have been killed before any of its syncs.
 fn Store.recover(self) -> Recovery {
   // It copies only from a stage that it has synced, and only what the restore decision allows.
   claim before io.File.write_at(_, _, _) {
@@ -431,8 +434,8 @@ fn Store.recover(self) -> Recovery {
       and rules.may_restore_erasure(slot, erasure.version)
   }
 
-  // Whether or not it copies anything, it syncs an ok stage, and ends by syncing `pages`.
-  claim if succeeds and result.stage is :ok(_) | :erasure(_) { is_synced(@stage) }
+  // Whether or not it copies anything, it syncs `stage`, and ends by syncing `pages`.
+  claim if succeeds { is_synced(@stage) }
   claim if succeeds { are_writes_synced() }
   claim if succeeds {
     last io.File.sync(file) returned _ and identical(file, @pages)
@@ -471,9 +474,10 @@ fn Store.recover(self) -> Recovery {
   }
 
   stage = @read_stage()
+  @stage.sync()
+
   var restored = 0
   if stage is :ok(batch) {
-    @stage.sync()
     for at, record in batch {
       invariant restored == io.File.write_at.calls.size and not has_io_failed()
       invariant every pages: List<u8> {
@@ -498,7 +502,6 @@ fn Store.recover(self) -> Recovery {
       }
     }
   } else if stage is :erasure(erasure) {
-    @stage.sync()
     if rules.may_restore_erasure(@read_slot(erasure.page), erasure.version) {
       @write_erasure(erasure)
       restored += 1
@@ -591,6 +594,10 @@ fn Store.read_stage(self) -> Stage {
 
 fn Store.replace_stage(self, bytes: [u8]) {
   @stage.resize(0)
+
+  // Without this, a power cut could undo the truncation and keep some of the new bytes, which might
+  // complete what's left of an abandoned batch.
+  @stage.sync()
   @stage.write_at(0, bytes)
   @stage.sync()
 }
@@ -657,6 +664,14 @@ spec fn is_emptied(file: io.File) -> Bool {
     and size == 0
 }
 
+// Whether a stage has been written to this file, and synced since.
+spec fn is_staged(stage: io.File) -> Bool {
+  (any io.File.write_at(file, _, _) returned _ { identical(file, stage) })
+    and after io.File.write_at(file, _, _) returned _ {
+      not identical(file, stage) or is_synced(stage)
+    }
+}
+
 spec fn is_synced(file: io.File) -> Bool {
   any io.File.sync(synced) returned _ { identical(synced, file) }
 }
@@ -688,7 +703,7 @@ spec fn is_next_write(
       and bytes == layout.stage_bytes(batch)
   } else {
     io.File.sync returned _
-      and syncs_since(blots) > 0
+      and syncs_since(blots) > 1
       and next < batch.size
       and is_slot_write(store, batch[next], file, at, bytes)
   }
@@ -709,15 +724,19 @@ spec fn is_next_erase_write(
       and at == 0
       and bytes == layout.erasure_stage_bytes(erasure)
   } else {
-    io.File.sync returned _
+    is_staged(store.stage)
       and io.File.write_at.calls.size == 1
       and is_erasure_write(store, erasure, file, at, bytes)
   }
 }
 
-// R6. `stage` is synced straight after it's written, and `pages` after the last slot.
+// R6. `stage` is synced once it's emptied and once it's written, and `pages` after the last slot.
 spec fn is_next_sync(store: Store, batch_size: Int, blots: Int, file: io.File) -> Bool {
   if syncs_since(blots) == 0 {
+    identical(file, store.stage)
+      and io.File.resize returned _
+      and io.File.write_at.calls.size == blots
+  } else if syncs_since(blots) == 1 {
     identical(file, store.stage) and io.File.write_at.calls.size == blots + 1
   } else {
     identical(file, store.pages) and io.File.write_at.calls.size == blots + 1 + batch_size
