@@ -602,6 +602,14 @@ test "a folder or a file that can't be opened is a storage error" with scenarios
   })
 }
 
+test "a folder that can't be synced is a storage error" with scenarios {
+  with_driver(() => {
+    main_host().edit_disk(disk => { disk.can_sync_folders = false })
+    expect run_command("d", input: "write 1:L:1:9:0\n")
+      == CommandResult { exit_code: 1, stderr: "storage\n" }
+  })
+}
+
 test "a write that the disk fails is a storage error, and is never acknowledged" with scenarios {
   with_driver(() => {
     driver = start_command("d")
