@@ -47,6 +47,13 @@ pub fn open(folder: Path) -> (Store, Recovery) {
       and result.1 == recovery
   }
 
+  // Nor is one handed out until the disk has said that both files' names are safe.
+  claim if succeeds {
+    after io.open_to_write(_, _, _) returned _ {
+      any io.File.sync(synced) returned _ { synced.name == folder.display() }
+    }
+  }
+
   io.make_folders(folder)
   store = Store { pages: open_file("{folder}/pages"), stage: open_file("{folder}/stage") }
 
