@@ -1,11 +1,10 @@
 # Notes
 
 ## Open question
-Should an erased page's version start again at 1? The ticket for `erase` says that `write` and
-`repair` accept the page "as they do any empty page", and doesn't mention versions. Starting again
-would break rule 5, and would let a stale stage put the erased cue back over a new one (rule 3). So
-the version carries on: write, erase and write again, and `get` shows `v2`. It follows that a page
-erased at version 999999999 is still `full`, the one case where it's refused and a new page isn't.
+Should a new folder open if the disk gives an error in the sync of a folder above it? The ticket
+says that it opens "even if a folder above it can't be read or synced". It does if that folder is
+unreadable or its disk has no such sync, and an old folder opens whatever the error. But a disk
+error as the folder is being made is still `storage`, since its cues could then be lost (rule 2).
 
 ## Rules that must always hold
 1. A scene is never half changed. After a kill or a power cut in a write, a repair or a recovery, a
@@ -29,14 +28,17 @@ erased at version 999999999 is still `full`, the one case where it's refused and
 11. An erase changes no other page.
 12. However many kills and power cuts there are, a batch that reopening showed as absent never
     appears unless it's sent again.
+13. A folder that can't be synced never gets an `ok`.
 
-Rules 1, 2, 3, 5 and 12 have two limits, which README.md explains:
+Rules 1, 2, 3, 5 and 12 have these limits, which README.md explains:
 - After a failed sync, they hold only if the controller is powered off and on before the folder is
   opened again.
 - Recovery copies even a stale stage over a damaged slot (R7). That brings back the page's older
   cue, even one that was erased, and its next version number is used twice. A stale stage from
   before a repair can also bring the old cue or erasure back over the repaired page, with no new
   damage, as the page's version has started again.
+- If a folder above the data folder can't be read or synced, a power cut can take away a data folder
+  that was just made, with all of its cues (rule 2).
 
 ## Other rules
 - Only a space separates words. A tab or a CR is part of a word, so a line of tabs isn't blank.

@@ -145,6 +145,15 @@ repair, it does so even if the versions are equal.
 So if `stage` may be old and the driver starts with `restored` above 0, compare a `list` with the
 one that you kept. `check` won't show it, as the page isn't damaged.
 
+### A new folder can be lost if the one above it can't be synced
+The data folder itself has to be readable, and on a disk that can sync folders. If it isn't, opening
+fails with `storage`, whether it's new or old.
+
+The folders above it needn't be readable or able to sync. But they hold its name, which may then not
+be on the disk yet. So a power cut can take away a data folder that was just made or moved, with all
+of its cues, even those that were answered `ok`. In such a place, make the folder beforehand, shut
+the controller down cleanly, and see that it's still there before you store cues in it.
+
 ## What's proved
 The R and P numbers are SPEC.md's rules and promises. That cues survive a kill or a power cut is
 only tested: see the next two sections.
@@ -177,6 +186,7 @@ only tested: see the next two sections.
 - **Recovery's steps (R7).** It syncs `stage`, makes each of those copies once, to its own
   slot, and counts them. It writes nothing else, never alters `stage`, and only succeeds once it has
   synced `pages`. Only the disk can make it fail, and `open` always runs it.
+- **`open` (P10)** only succeeds if the disk has synced the data folder since both files were opened.
 - **`get` (R8)** gives what the page's own slot holds, whatever the others do, and changes nothing.
   It shows an erased slot as empty.
 - **`list` and `check` (R10)** find in each slot just what `get` would, and change nothing. `list`
@@ -218,7 +228,8 @@ only tested: see the next two sections.
   is made to fail in turn. After a power cycle the batch is whole or absent, and earlier and later
   writes outlast a further power cut.
 - That `open` makes the right folder and files, and that their names outlast a power cut. A
-  folder with links inside it is refused, or keeps its cues.
+  folder with links inside it is refused, or keeps its cues. One opens below a folder that can't be
+  read or synced.
 - That the driver can tell whether a line had its LF. A session with every command is cut off at
   each byte, and leaves the same files as its whole lines do.
 - Parsing commands, failures 2 to 4, the text of each answer and the exit codes, by examples and

@@ -118,7 +118,10 @@ test "a write is killed at any point, and then so is recovery, and the next one 
 }
 
 // With four of the 13 slots written, `open` makes this many calls, if opening and reading count.
-const calls_in_recovery = 40
+const calls_in_recovery = 39
+
+// These sync the folder above, which an old folder opens without.
+const calls_above: List<Int> = [1, 2, 3]
 
 test "any one call fails in recovery, which says so, and the next one finishes the batch" {
   with Fs, Disk, FileInfo, FileControl = disk_after_killed_write(changes_to_stage + 5) {
@@ -131,7 +134,7 @@ test "any one call fails in recovery, which says so, and the next one finishes t
       true
     }
 
-    expect has_failed == (calls < calls_in_recovery)
+    expect has_failed == (calls < calls_in_recovery and not calls_above.has(calls))
 
     Fs.failing_calls = []
     expect has_batch_after_recovery()
@@ -214,8 +217,8 @@ test "any sync fails in a write, and after a power cycle the batch is whole and 
   expect_later_writes_last(has_batch)
 }
 
-// `open` syncs the names of the folder and its two files, and then `stage` and `pages`.
-const syncs_in_open = 5
+// `open` syncs the folder's name, the folder, `stage` and `pages`.
+const syncs_in_open = 4
 
 test "any sync fails in recovery, and after a power cycle the batch is whole and nothing is lost" {
   changes = each(0..=changes_in_write)

@@ -46,6 +46,20 @@ test "a folder is opened exactly if it can be synced, and then its first write l
   expect can_be_synced
 }
 
+test "an old folder opens, however the sync of the one above it fails" {
+  io.make_folders("above/d")
+  Disk.sync_yielding.answer_next(:failed(each(:invalid, :unsupported, :denied, :read_only, :other)))
+  expect store.open("above/d").0.get(1) == :empty
+}
+
+test "a new folder opens below one that can't be synced, but not if the disk fails as it's made" {
+  Disk.sync_yielding.answer_next(:failed(each(:invalid, :unsupported)))
+  expect store.open("above/d").0.get(1) == :empty
+
+  Disk.sync_yielding.answer_next(:failed(:other))
+  expect store.open("above/e") fails io.Error { .. }
+}
+
 // This shows a loss that README.md warns of, so that its warning stays true.
 test "a new folder opens below one that can't be read, and a power cut can take it away" {
   io.make_folders("above")

@@ -39,7 +39,13 @@ type Plan { batch: Batch, damaged: List<Page> }
 // Creates the folder and its files if they're missing, and recovers.
 pub fn open(folder: Path) -> (Store, Recovery) {
   // No store is handed out until it has been recovered, and nothing else here writes to its files.
-  claim never uses files except [files.read, io.make_folders, io.open_to_write, Store.recover]
+  claim never uses files except [
+    files.read,
+    io.make_folders,
+    io.open_to_write,
+    Disk.sync,
+    Store.recover,
+  ]
   claim Store.recover.calls.size <= 1
   claim if succeeds {
     last Store.recover(store) returned recovery
@@ -50,18 +56,31 @@ pub fn open(folder: Path) -> (Store, Recovery) {
   // Nor is one handed out until the disk has said that both files' names are safe.
   claim if succeeds {
     after io.open_to_write(_, _, _) returned _ {
-      any io.File.sync(synced) returned _ { synced.name == folder.display() }
+      any io.open(path) returned opened {
+        path == folder
+          and any Disk.sync(synced, _) returned :done { identical(synced, opened.handle) }
+      }
     }
   }
 
-  io.make_folders(folder)
+  make_folder(folder)
   store = Store { pages: open_file("{folder}/pages"), stage: open_file("{folder}/stage") }
 
   // If a link has made them one file, emptying the stage would wipe every cue.
   if store.pages.stat().is_same_file(store.stage.stat()) { fail store.stage.error(:link) }
 
+  sync_folder(folder)
   recovery = store.recover()
   (store, recovery)
+}
+
+// Creates the folder if it's missing, and syncs its name if the folder above allows that. One
+// that's there already opens whatever goes wrong above it.
+fn make_folder(path: Path) {
+  is_new = not io.exists(path)
+  io.make_folders(path) catch error {
+    if is_new { fail error }
+  }
 }
 
 // Creates the file if it's missing, but not through a link: its name wouldn't be synced, so a power
@@ -69,7 +88,15 @@ pub fn open(folder: Path) -> (Store, Recovery) {
 fn open_file(path: Path) -> io.File {
   is_broken_link = io.exists(path) and io.stat(path) is none
   if is_broken_link { fail io.error(path, :missing) }
-  io.open_to_write(path)
+  io.open_to_write(path, durable: false)  // `open` syncs the folder.
+}
+
+// It asks the port itself, as each of `io`'s syncs succeeds on a disk that can't sync folders.
+fn sync_folder(path: Path) {
+  folder = io.open(path)
+  outcome = Disk.sync(folder.handle, true)
+  folder.close()  // Dropping it after a failed sync would log a line.
+  if outcome is :failed(reason) { fail io.error(path, reason) }
 }
 
 pub fn Store.get(self, page: Page) -> Slot {
