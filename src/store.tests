@@ -292,3 +292,15 @@ test "rewind puts back what was held, however long, and empties the stage if not
   open_store().rewind()
   expect file("stage").is_empty()
 }
+
+test "a rewind after a cut is refused, so reopening finishes the scene" {
+  var store = open_store()
+  store.write([light(1, 10), light(2, 10)])
+  store.cut([light(1, 20), light(2, 20)], 142)
+  expect store.rewind() fails _
+
+  reopened = open_store()
+  for page in 1..=2 {
+    expect reopened.get(page) == :valid(light_record(page, 2, 20))
+  }
+}
