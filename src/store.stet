@@ -15,6 +15,13 @@ pub type Store {
 
   held: List<u8> = [],  // for the drills `hold` and `rewind`
 }
+  // Once a change has stopped partway, nothing more is read or changed through this store.
+  claim every pub method {
+    if old @needs_recovery {
+      fails and @needs_recovery and is_untouched() and io.File.read_at never called
+    }
+  }
+
   // No stage can be torn into the remains of another, as those are gone from the disk by then.
   claim every pub method except [hold] {
     before io.File.write_at(file, _, _) { identical(file, old @pages) or is_emptied(file) }

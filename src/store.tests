@@ -304,3 +304,64 @@ test "a rewind after a cut is refused, so reopening finishes the scene" {
     expect reopened.get(page) == :valid(light_record(page, 2, 20))
   }
 }
+
+type Call = get | list | check | write | repair | erase | cut | flip | hold | rewind
+
+fn store_with_cue_and_damage() -> Store {
+  var store = open_store()
+  store.write([light(1)])
+  store.flip(3)
+  store.hold()
+  store
+}
+
+// Each of these succeeds on the store above.
+fn make_call(edit store: Store, call: Call) {
+  match call {
+    :get => _ = store.get(1)
+    :list => _ = store.list(0, 9)
+    :check => _ = store.check()
+    :write => store.write([light(1), light(2)])
+    :repair => store.repair([light(1), light(3)])
+    :erase => _ = store.erase(1)
+    :cut => store.cut([light(1), light(2)], 142)
+    :flip => store.flip(1)
+    :hold => store.hold()
+    :rewind => store.rewind()
+  }
+}
+
+test "once any call has stopped partway through a change, every call is refused" {
+  var store = store_with_cue_and_damage()
+  first = each(Call.all)
+  Fs.failing_changes = [each(0..10)]
+  has_stopped = {
+    make_call(edit store, first)
+    first is :cut
+  } catch io.Error(_) {
+    true
+  }
+
+  Fs.failing_changes = []
+  if not has_stopped {
+    expect store.get(1) succeeds
+    return
+  }
+
+  changes = Fs.changes_tried
+  for call in Call.all {
+    expect make_call(edit store, call) fails NeedsRecovery { .. }
+  }
+
+  expect Fs.changes_tried == changes
+}
+
+test "a call that was only refused stops nothing" {
+  var store = store_with_cue_and_damage()
+  expect store.write([light(3)]) fails rules.Refusal.damaged
+  expect store.repair([light(1)]) fails rules.Refusal.intact
+  expect store.erase(3) fails rules.Refusal.damaged
+  expect store.cut([light(1), light(1)], 5) fails rules.Refusal.duplicate
+  expect store.list(2, 1) fails rules.Refusal.range
+  expect make_call(edit store, each(Call.all)) succeeds
+}
