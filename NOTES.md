@@ -29,6 +29,7 @@ error as the folder is being made is still `storage`, since its cues could then 
 12. However many kills and power cuts there are, a batch that reopening showed as absent never
     appears unless it's sent again.
 13. A folder that can't be synced never gets an `ok`.
+14. A store whose change has stopped partway can never read or change the cues again.
 
 Rules 1, 2, 3, 5 and 12 have these limits, which README.md explains:
 - After a failed sync, they hold only if the controller is powered off and on before the folder is
@@ -58,6 +59,7 @@ Rules 1, 2, 3, 5 and 12 have these limits, which README.md explains:
   A damaged page that's in that batch goes back to what it was, as if the repair had never been
   sent.
 - `cut`, `flip` and `rewind` sync what they write.
+- A `flip` or a `rewind` that fails as it writes is a change that stopped partway (R13).
 - Each answer is written out before the next command begins.
 - The argument is always the folder, even if it's `--help`. Missing folders above it are created.
 - `storage` also covers a write that fails, and standard input that can't be read.

@@ -94,9 +94,9 @@ of cues and the damaged pages, and `cues.repair(entries)` is called as `write` i
 `cues.erase(7)` returns whether the page had a cue.
 
 A refused batch or erase, or a backward range, fails with a `rules.Refusal`, and a disk failure with
-an `io.Error`. After a write, a repair or an erase has stopped partway, `get`, `list`, `check`,
-`write`, `repair` and `erase` fail with `NeedsRecovery` until you open the folder again. Before you
-do that after an `io.Error`, see the first limit below.
+an `io.Error`. After a change has stopped partway, every call on that store fails with
+`NeedsRecovery`, even a drill, and you have to open the folder again. Before you do that after an
+`io.Error`, see the first limit below.
 
 ## Limits
 ### After `storage`, power the controller off and on
@@ -177,8 +177,8 @@ only tested: see the next two sections.
 - **An erase (R12, P8)** says whether the page had a cue. If it had none, neither file changes.
   Otherwise it takes a write's steps to store an erasure, which keeps the cue's version. It writes
   to no other slot.
-- **After a write, a repair or an erase stops partway,** that store refuses every `get`, `list`,
-  `check`, `write`, `repair` and `erase`.
+- **After a change stops partway (R13),** that store refuses every call, including the drills, and
+  changes nothing. A call that's only refused doesn't stop the store.
 - **What recovery copies (P1).** It copies a staged cue or erasure exactly when the slot is all
   zeros, damaged or of a lower version. It also copies an erasure over the cue of the same version.
   So it never lowers a valid or erased slot's version, and never puts a cue back over its own

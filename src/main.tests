@@ -136,6 +136,19 @@ test "a refused cut just gives its error, and a roomy one still exits" with scen
   })
 }
 
+test "the drills run after a refusal, and nothing does after a cut" with scenarios {
+  with_driver(() => {
+    input = "write 1:L:1:10:0 2:L:2:10:0\ncut 5 1:L:1:1:0 1:L:1:2:0\nhold\nflip 3\nerase 3\n"
+      + "rewind\ncut 142 1:L:1:20:0 2:L:2:20:0\nrewind\n"
+    stdout = "stage none restored 0\nok 2\nerror duplicate\nok\nok\nerror damaged\nok\ncut\n"
+    expect run_command("d", input: input) == CommandResult { exit_code: 3, stdout }
+    expect_session("stage ok restored 1", [
+      ("list", "pages 3: 1:L:1:20:0 2:L:2:20:0 3:damaged"),
+      ("get 2", "v2 2:L:2:20:0"),
+    ])
+  })
+}
+
 test "a refused command gives its error, and the driver goes on" with scenarios {
   with_driver(() => {
     expect_session("stage none restored 0", [

@@ -7,28 +7,32 @@ import ./layout { Stage }
 import ./rules { Mode }
 
 pub type Store {
-  pages: io.File,
-  stage: io.File,
-
-  // Set while the files may hold part of a change, so it stays set if one stops partway.
-  needs_recovery: Bool = false,
-
+  files: Files?,        // none once a change has stopped partway
   held: List<u8> = [],  // for the drills `hold` and `rewind`
 }
   // Once a change has stopped partway, nothing more is read or changed through this store.
   claim every pub method {
-    if old @needs_recovery {
-      fails and @needs_recovery and is_untouched() and io.File.read_at never called
+    if old @files is none {
+      fails NeedsRecovery and @files is none and is_untouched() and io.File.read_at never called
     }
   }
 
-  // No stage can be torn into the remains of another, as those are gone from the disk by then.
-  claim every pub method except [hold] {
-    before io.File.write_at(file, _, _) { identical(file, old @pages) or is_emptied(file) }
+  // A store stops if a call fails once it has touched the files, and at no other time but a `cut`.
+  claim every pub method except [cut] {
+    (@files is none) == (old @files is none or (fails and not is_untouched()))
   }
 
-// A write, a repair or an erase stopped partway, and the folder has to be opened again. Until then
-// a read could show half a scene, and a write would truncate the only whole copy of it.
+  // No stage can be torn into the remains of another, as those are gone from the disk by then.
+  claim every pub method except [flip, hold] {
+    before io.File.write_at(file, _, _) {
+      old @files is some(files) and (identical(file, files.pages) or is_emptied(file))
+    }
+  }
+
+type Files { pages: io.File, stage: io.File }
+
+// A change stopped partway, and the folder has to be opened again. Until then a read could show
+// half a scene, and a write would truncate the only whole copy of it.
 pub type NeedsRecovery {}
 
 // What `open` found in the staging file, and how many slots it restored from there.
@@ -51,12 +55,13 @@ pub fn open(folder: Path) -> (Store, Recovery) {
     io.make_folders,
     io.open_to_write,
     Disk.sync,
-    Store.recover,
+    Files.recover,
   ]
-  claim Store.recover.calls.size <= 1
+  claim Files.recover.calls.size <= 1
   claim if succeeds {
-    last Store.recover(store) returned recovery
-      and identical(result.0, store)
+    last Files.recover(recovered) returned recovery
+      and result.0.files is some(files)
+      and identical(files, recovered)
       and result.1 == recovery
   }
 
@@ -71,14 +76,14 @@ pub fn open(folder: Path) -> (Store, Recovery) {
   }
 
   make_folder(folder)
-  store = Store { pages: open_file("{folder}/pages"), stage: open_file("{folder}/stage") }
+  files = Files { pages: open_file("{folder}/pages"), stage: open_file("{folder}/stage") }
 
   // If a link has made them one file, emptying the stage would wipe every cue.
-  if store.pages.stat().is_same_file(store.stage.stat()) { fail store.stage.error(:link) }
+  if files.pages.stat().is_same_file(files.stage.stat()) { fail files.stage.error(:link) }
 
   sync_folder(folder)
-  recovery = store.recover()
-  (store, recovery)
+  recovery = files.recover()
+  (Store { files }, recovery)
 }
 
 // Creates the folder if it's missing, and syncs its name if the folder above allows that. One
@@ -109,13 +114,12 @@ fn sync_folder(path: Path) {
 pub fn Store.get(self, page: Page) -> Slot {
   // It gives what the page's own slot holds. It never repairs (R8), and damage never makes it fail.
   claim never uses files except [files.read]
-  claim fails == (@needs_recovery or io.File.read_at failed _)
+  claim fails == (@files is none or io.File.read_at failed _)
   claim every pages: List<u8> {
-    if succeeds and io.holds(@pages.name, pages) { result == layout.page_in(pages, page) }
+    if succeeds and has_pages(self, pages) { result == layout.page_in(pages, page) }
   }
 
-  if @needs_recovery { fail NeedsRecovery {} }
-  @read_slot(page).shown()
+  @usable_files().read_slot(page).shown()
 }
 
 // Returns the pages in this range, with both ends, that aren't empty. If `first` is above
@@ -123,19 +127,19 @@ pub fn Store.get(self, page: Page) -> Slot {
 pub fn Store.list(self, first: Page, last: Page) -> List<Listed> {
   // R10: it gives each of those pages once, in order, with the slot that `get` would give.
   claim never uses files except [files.read]
-  claim fails == (@needs_recovery or first > last or io.File.read_at failed _)
-  claim if @needs_recovery { fails NeedsRecovery }
+  claim fails == (@files is none or first > last or io.File.read_at failed _)
+  claim if @files is none { fails NeedsRecovery }
   claim every pages: List<u8> {
-    if succeeds and io.holds(@pages.name, pages) { is_list_of(result, pages, first, last) }
+    if succeeds and has_pages(self, pages) { is_list_of(result, pages, first, last) }
   }
 
-  if @needs_recovery { fail NeedsRecovery {} }
+  files = @usable_files()
   if first > last { fail rules.Refusal.range }
 
   var listed = List<Listed>()
-  for at, slot in @read_slots(first, last) {
+  for at, slot in files.read_slots(first, last) {
     invariant every pages: List<u8> {
-      if io.holds(@pages.name, pages) { is_list_of(listed, pages, first, first + at - 1) }
+      if has_pages(self, pages) { is_list_of(listed, pages, first, first + at - 1) }
     }
 
     if slot is not :empty { listed.push(Listed { page: first + at, slot }) }
@@ -148,18 +152,16 @@ pub fn Store.list(self, first: Page, last: Page) -> List<Listed> {
 pub fn Store.check(self) -> Health {
   // R10: it counts the pages that `get` would show as cues, and names those it would call damaged.
   claim never uses files except [files.read]
-  claim fails == (@needs_recovery or io.File.read_at failed _)
-  claim if @needs_recovery { fails NeedsRecovery }
+  claim fails == (@files is none or io.File.read_at failed _)
+  claim if @files is none { fails NeedsRecovery }
   claim every pages: List<u8> {
-    if succeeds and io.holds(@pages.name, pages) { is_health_of(result, pages, 10_000) }
+    if succeeds and has_pages(self, pages) { is_health_of(result, pages, 10_000) }
   }
 
-  if @needs_recovery { fail NeedsRecovery {} }
-
   var health = Health { cues: 0, damaged: [] }
-  for page, slot in @read_slots(0, max_page) {
+  for page, slot in @usable_files().read_slots(0, max_page) {
     invariant every pages: List<u8> {
-      if io.holds(@pages.name, pages) { is_health_of(health, pages, page) }
+      if has_pages(self, pages) { is_health_of(health, pages, page) }
     }
 
     match slot {
@@ -176,7 +178,7 @@ pub fn Store.check(self) -> Health {
 pub fn Store.write(edit self, entries: [Entry]) {
   // P2: unless the disk fails, it refuses exactly what the spec does, and plans from its own slots.
   claim every pages: List<u8> {
-    if io.holds(@pages.name, pages) and not has_io_failed() and not old @needs_recovery {
+    if has_pages(old self, pages) and not has_io_failed() {
       if rules.first_refusal(entries, slots_of(entries, pages), :write) is some(refusal) {
         fails rules.Refusal(given) and given == refusal
       } else {
@@ -189,38 +191,40 @@ pub fn Store.write(edit self, entries: [Entry]) {
   claim never uses files except [io.File.read_at, io.File.resize, io.File.write_at, io.File.sync]
   claim before io.File.read_at(_, _, _) { is_untouched() }
   claim before io.File.resize(file, size) {
-    is_untouched() and Store.plan returned _ and identical(file, old @stage) and size == 0
+    is_untouched()
+      and Files.plan returned _
+      and old @files is some(files)
+      and identical(file, files.stage)
+      and size == 0
   }
 
   claim before io.File.write_at(file, at, bytes) {
     not has_io_failed()
-      and last Store.plan returned plan
-      and is_next_write(old self, plan.batch, 0, file, at, bytes)
+      and old @files is some(files)
+      and last Files.plan returned plan
+      and is_next_write(files, plan.batch, 0, file, at, bytes)
   }
 
-  claim before io.File.sync(file) { is_next_sync(old self, entries.size, 0, file) }
+  claim before io.File.sync(file) {
+    old @files is some(files) and is_next_sync(files, entries.size, 0, file)
+  }
 
   // It only succeeds once it has taken every step, and a refusal takes none.
   claim if succeeds { io.File.sync.calls.size == 3 and not has_io_failed() }
   claim if succeeds {
-    last io.File.sync(file) returned _ and identical(file, @pages)
+    last io.File.sync(file) returned _ and @files is some(files) and identical(file, files.pages)
   }
 
   claim if fails rules.Refusal(_) { is_untouched() }
 
-  // The harm: a write that stopped partway is never followed by one that truncates its stage.
-  claim @needs_recovery == (old @needs_recovery or (fails and not is_untouched()))
-  claim if old @needs_recovery { fails NeedsRecovery and is_untouched() }
-
   @write_at_most(entries, :write, system.no_limit)
-  @needs_recovery = false
 }
 
 // As `write`, but for a batch with at least one damaged page, whose version starts again at 1.
 pub fn Store.repair(edit self, entries: [Entry]) {
   // P2, as for a write.
   claim every pages: List<u8> {
-    if io.holds(@pages.name, pages) and not has_io_failed() and not old @needs_recovery {
+    if has_pages(old self, pages) and not has_io_failed() {
       if rules.first_refusal(entries, slots_of(entries, pages), :repair) is some(refusal) {
         fails rules.Refusal(given) and given == refusal
       } else {
@@ -237,26 +241,29 @@ pub fn Store.repair(edit self, entries: [Entry]) {
     io.File.sync.calls.size == 1
       and io.File.resize never called
       and not has_io_failed()
-      and identical(file, old @stage)
+      and old @files is some(files)
+      and identical(file, files.stage)
       and size == 0
   }
 
   claim before io.File.write_at(file, at, bytes) {
     not has_io_failed()
-      and last Store.plan returned plan
+      and old @files is some(files)
+      and last Files.plan returned plan
       and if io.File.write_at.calls.size < plan.damaged.size {
-        is_next_blot(old self, plan.damaged, file, at, bytes)
+        is_next_blot(files, plan.damaged, file, at, bytes)
       } else {
-        is_next_write(old self, plan.batch, plan.damaged.size, file, at, bytes)
+        is_next_write(files, plan.batch, plan.damaged.size, file, at, bytes)
       }
   }
 
   claim before io.File.sync(file) {
-    last Store.plan returned plan
+    old @files is some(files)
+      and last Files.plan returned plan
       and if io.File.sync never called {
-        identical(file, old @pages) and io.File.write_at.calls.size == plan.damaged.size > 0
+        identical(file, files.pages) and io.File.write_at.calls.size == plan.damaged.size > 0
       } else {
-        is_next_sync(old self, entries.size, plan.damaged.size, file)
+        is_next_sync(files, entries.size, plan.damaged.size, file)
       }
   }
 
@@ -266,16 +273,11 @@ pub fn Store.repair(edit self, entries: [Entry]) {
 
   // The harm (P6): whatever it writes to `pages` lies inside the slot of a page that it names.
   claim before io.File.write_at(file, at, bytes) {
-    identical(file, old @stage)
+    (old @files is some(files) and identical(file, files.stage))
       or (bytes.size == 43 and any entry in entries { at == 43 * entry.page })
   }
 
-  // As with a write, nothing follows a repair that stopped partway.
-  claim @needs_recovery == (old @needs_recovery or (fails and not is_untouched()))
-  claim if old @needs_recovery { fails NeedsRecovery and is_untouched() }
-
   @write_at_most(entries, :repair, system.no_limit)
-  @needs_recovery = false
 }
 
 // Takes the cue off the page durably, and returns whether there was one. If the page is damaged, it
@@ -283,7 +285,7 @@ pub fn Store.repair(edit self, entries: [Entry]) {
 pub fn Store.erase(edit self, page: Page) -> Bool {
   // Unless the disk fails, it refuses just a damaged page, and says truly whether there was a cue.
   claim every pages: List<u8> {
-    if io.holds(@pages.name, pages) and not has_io_failed() and not old @needs_recovery {
+    if has_pages(old self, pages) and not has_io_failed() {
       if layout.page_in(pages, page) is :damaged {
         fails rules.Refusal(given) and given is :damaged
       } else {
@@ -297,25 +299,21 @@ pub fn Store.erase(edit self, page: Page) -> Bool {
   claim never uses files except [io.File.read_at, io.File.resize, io.File.write_at, io.File.sync]
   claim before io.File.read_at(_, _, _) { is_untouched() }
   claim before io.File.resize(file, size) {
-    is_untouched() and identical(file, old @stage) and size == 0
+    is_untouched() and old @files is some(files) and identical(file, files.stage) and size == 0
   }
 
   claim before io.File.write_at(file, at, bytes) {
-    not has_io_failed() and every pages: List<u8> {
-      if io.holds(old @pages.name, pages) {
+    not has_io_failed() and old @files is some(files) and every pages: List<u8> {
+      if io.holds(files.pages.name, pages) {
         layout.slot_in(pages, page) is :valid(record)
-          and is_next_erase_write(
-            old self,
-            Erasure { page, version: record.version },
-            file,
-            at,
-            bytes,
-          )
+          and is_next_erase_write(files, Erasure { page, version: record.version }, file, at, bytes)
       }
     }
   }
 
-  claim before io.File.sync(file) { is_next_sync(old self, 1, 0, file) }
+  claim before io.File.sync(file) {
+    old @files is some(files) and is_next_sync(files, 1, 0, file)
+  }
 
   // It only reports a cue once it has taken every step. A refusal or an empty page takes none.
   claim if succeeds { not has_io_failed() }
@@ -328,24 +326,22 @@ pub fn Store.erase(edit self, page: Page) -> Bool {
   // The harm (P8): whatever it writes to `pages` lies inside the page's own slot, and it doesn't
   // touch that until the stage is safe on the disk.
   claim before io.File.write_at(file, at, bytes) {
-    identical(file, old @stage) or (at == 43 * page and bytes.size == 43 and is_staged(old @stage))
+    old @files is some(files)
+      and (identical(file, files.stage)
+        or (at == 43 * page and bytes.size == 43 and is_staged(files.stage)))
   }
 
-  // As with a write, nothing follows an erase that stopped partway.
-  claim @needs_recovery == (old @needs_recovery or (fails and not is_untouched()))
-  claim if old @needs_recovery { fails NeedsRecovery and is_untouched() }
-
-  if @needs_recovery { fail NeedsRecovery {} }
-  slot = @read_slot(page)
+  slot = @usable_files().read_slot(page)
   if slot is :damaged { fail rules.Refusal.damaged }
   :valid(record) = slot else return false
 
   erasure = Erasure { page, version: record.version }
-  @needs_recovery = true
-  @replace_stage(layout.encode_erasure_stage(erasure))
-  @write_erasure(erasure)
-  @pages.sync()
-  @needs_recovery = false
+  @change(files => {
+    files.replace_stage(layout.encode_erasure_stage(erasure))
+    files.write_erasure(erasure)
+    files.pages.sync()
+  })
+
   true
 }
 
@@ -353,74 +349,98 @@ pub fn Store.erase(edit self, page: Page) -> Bool {
 // files. Unless the batch is refused, the folder then has to be opened again.
 pub fn Store.cut(edit self, entries: [Entry], max_bytes: Size, mode: Mode = :write) {
   claim if succeeds {
-    are_writes_synced() and are_truncations_synced() and @needs_recovery
+    are_writes_synced() and are_truncations_synced() and @files is none
   }
 
-  claim if fails rules.Refusal(_) { is_untouched() and @needs_recovery == old @needs_recovery }
-  claim if old @needs_recovery { @needs_recovery and is_untouched() }
+  claim if fails rules.Refusal(_) { is_untouched() }
+  claim (@files is none) == (old @files is none or not is_untouched())
 
   @write_at_most(entries, mode, max_bytes)
+  @files = none
 }
 
 // A fault drill: inverts the first byte of the page's slot.
-pub fn Store.flip(self, page: Page) {
+pub fn Store.flip(edit self, page: Page) {
   claim never uses files except [io.File.read_at, io.File.write_at, io.File.sync]
   claim before io.File.write_at(file, at, bytes) {
-    identical(file, @pages) and at == 43 * page and bytes.size == 1
+    old @files is some(files)
+      and identical(file, files.pages)
+      and at == 43 * page
+      and bytes.size == 1
   }
 
   claim if succeeds { are_writes_synced() }
 
   var first = [u8(0)]  // It stays zero if the file ends before it.
-  _ = @pages.read_at(layout.slot_offset(page), edit first)
-  @pages.write_at(layout.slot_offset(page), [~first[0]])
-  @pages.sync()
+  _ = @usable_files().pages.read_at(layout.slot_offset(page), edit first)
+  @change(files => {
+    files.pages.write_at(layout.slot_offset(page), [~first[0]])
+    files.pages.sync()
+  })
 }
 
 // A fault drill: remembers the staging file's bytes, whatever they are.
 pub fn Store.hold(edit self) {
   claim never uses files except [files.read]
-  claim @needs_recovery == old @needs_recovery
 
-  @held = @stage.read_all()
+  @held = @usable_files().stage.read_all()
 }
 
 // A fault drill: puts back the bytes that `hold` remembered, if any.
-pub fn Store.rewind(self) {
+pub fn Store.rewind(edit self) {
   claim never uses files except [io.File.resize, io.File.write_at, io.File.sync]
-  claim before io.File.resize(file, _) { identical(file, @stage) }
-  claim before io.File.write_at(file, _, _) { identical(file, @stage) }
+  claim before io.File.resize(file, _) {
+    old @files is some(files) and identical(file, files.stage)
+  }
+
+  claim before io.File.write_at(file, _, _) {
+    old @files is some(files) and identical(file, files.stage)
+  }
+
   claim if succeeds { are_writes_synced() and are_truncations_synced() }
 
-  @replace_stage(@held)
+  held = @held
+  @change(files => files.replace_stage(held))
 }
 
-// R6 and R9. `cut` shares this, so that the drill tears the same code that a power cut would.
+fn Store.usable_files(self) -> read Files { @files else fail NeedsRecovery {} }
+
+// The store only gets its files back if `work` finishes. Otherwise they're closed.
+fn Store.change(edit self, work: fn(Files) fails io.Error) {
+  files = @files.take() else fail NeedsRecovery {}
+  work(files)
+  @files = files
+}
+
+// `cut` shares this, so that the drill tears the same code that a power cut would.
 fn Store.write_at_most(edit self, entries: [Entry], mode: Mode, max_bytes: Size) {
+  // What the claims of `write` need to know.
+  claim if succeeds { not has_io_failed() }
+  claim every pages: List<u8> {
+    if succeeds and has_pages(old self, pages) { is_planned_from(entries, pages) }
+  }
+
+  plan = @usable_files().plan(entries, mode)
+  @change(files => files.carry_out(plan, mode, max_bytes))
+}
+
+// R6 and R9.
+fn Files.carry_out(self, plan: Plan, mode: Mode, max_bytes: Size) {
   // No slot is touched until the stage is synced, and every slot that's written is then synced.
-  claim before Store.write_slot(_, _, _) {
-    (identical(old @pages, old @stage) or is_staged(old @stage))
+  claim before Files.write_slot(_, _, _) {
+    (identical(@pages, @stage) or is_staged(@stage))
       and last io.File.sync(file) returned _
-      and identical(file, old @stage)
+      and identical(file, @stage)
   }
 
   claim if succeeds {
-    after Store.write_slot(_, _, _) returned _ {
+    after Files.write_slot(_, _, _) returned _ {
       last io.File.sync(file) returned _ and identical(file, @pages)
     }
   }
 
-  // What the claims of `write` need to know.
-  claim if succeeds { not has_io_failed() }
-  claim every pages: List<u8> {
-    if succeeds and io.holds(@pages.name, pages) { is_planned_from(entries, pages) }
-  }
-
-  if @needs_recovery { fail NeedsRecovery {} }
-  Plan { batch, damaged } = @plan(entries, mode)
+  Plan { batch, damaged } = plan
   staged = layout.encode_stage(batch)
-
-  @needs_recovery = true
   if mode is :repair { @blot_out(damaged, max_bytes) }
 
   spec blots = io.File.write_at.calls.size
@@ -444,7 +464,7 @@ fn Store.write_at_most(edit self, entries: [Entry], mode: Mode, max_bytes: Size)
 // R9. A record that's torn over a damaged slot could complete the old one, and recovery would keep
 // that in place of the staged version 1. So the old bytes must be gone from the disk before the
 // stage is whole, as from then on recovery may write the record too.
-fn Store.blot_out(self, damaged: [Page], max_bytes: Size) {
+fn Files.blot_out(self, damaged: [Page], max_bytes: Size) {
   for at, page in damaged {
     invariant io.File.write_at.calls.size == at and not has_io_failed()
 
@@ -457,20 +477,20 @@ fn Store.blot_out(self, damaged: [Page], max_bytes: Size) {
 }
 
 // R7. The run that left the files may have been killed before any of its syncs.
-fn Store.recover(self) -> Recovery {
+fn Files.recover(self) -> Recovery {
   // It copies only from a stage that it has synced, and only what the restore decision allows.
   claim before io.File.write_at(_, _, _) {
     last io.File.sync(file) returned _ and identical(file, @stage)
   }
 
-  claim before Store.write_slot(_, record, _) {
-    last Store.read_slot(_, page) returned slot
+  claim before Files.write_slot(_, record, _) {
+    last Files.read_slot(_, page) returned slot
       and page == record.page()
       and rules.may_restore(slot, record.version)
   }
 
-  claim before Store.write_erasure(_, erasure) {
-    last Store.read_slot(_, page) returned slot
+  claim before Files.write_erasure(_, erasure) {
+    last Files.read_slot(_, page) returned slot
       and page == erasure.page
       and rules.may_restore_erasure(slot, erasure.version)
   }
@@ -488,14 +508,14 @@ fn Store.recover(self) -> Recovery {
   claim before io.File.write_at(file, at, bytes) {
     every pages: List<u8> {
       if io.holds(@pages.name, pages) {
-        last Store.read_stage returned stage and is_next_copy(self, stage, pages, file, at, bytes)
+        last Files.read_stage returned stage and is_next_copy(self, stage, pages, file, at, bytes)
       }
     }
   }
 
   // It only succeeds once it has copied all that are due, and it reports them and the stage truly.
   claim if succeeds {
-    last Store.read_stage returned stage
+    last Files.read_stage returned stage
       and result.stage == stage
       and result.restored == io.File.write_at.calls.size
       and not has_io_failed()
@@ -554,7 +574,7 @@ fn Store.recover(self) -> Recovery {
   Recovery { stage, restored }
 }
 
-fn Store.plan(self, entries: [Entry], mode: Mode) -> Plan {
+fn Files.plan(self, entries: [Entry], mode: Mode) -> Plan {
   // P2, of the slots that the file holds.
   claim never uses files except [files.read]
   claim if succeeds {
@@ -582,7 +602,7 @@ fn Store.plan(self, entries: [Entry], mode: Mode) -> Plan {
   Plan { batch: rules.plan(entries, slots, mode), damaged: rules.damaged_pages(entries, slots) }
 }
 
-fn Store.read_slot(self, page: Page) -> RawSlot {
+fn Files.read_slot(self, page: Page) -> RawSlot {
   claim every pages: List<u8> {
     if succeeds and io.holds(@pages.name, pages) { result == layout.slot_in(pages, page) }
   }
@@ -593,7 +613,7 @@ fn Store.read_slot(self, page: Page) -> RawSlot {
 }
 
 // What `get` shows of each page in the range, but with one read of the file.
-fn Store.read_slots(self, first: Page, last: Page) -> List<Slot> {
+fn Files.read_slots(self, first: Page, last: Page) -> List<Slot> {
   require first <= last
 
   claim if succeeds { result.size == last - first + 1 }
@@ -613,16 +633,16 @@ fn Store.read_slots(self, first: Page, last: Page) -> List<Slot> {
   })
 }
 
-fn Store.write_slot(self, record: Record, max_bytes: Size = layout.record_size) {
+fn Files.write_slot(self, record: Record, max_bytes: Size = layout.record_size) {
   bytes = layout.encode_record(record)
   @pages.write_at(layout.slot_offset(record.page()), bytes.first_items(max_bytes))
 }
 
-fn Store.write_erasure(self, erasure: Erasure) {
+fn Files.write_erasure(self, erasure: Erasure) {
   @pages.write_at(layout.slot_offset(erasure.page), layout.encode_erasure(erasure))
 }
 
-fn Store.read_stage(self) -> Stage {
+fn Files.read_stage(self) -> Stage {
   claim every stage: List<u8> {
     if succeeds and io.holds(@stage.name, stage) { layout.is_stage_in(result, stage) }
   }
@@ -633,7 +653,7 @@ fn Store.read_stage(self) -> Stage {
   layout.decode_stage(bytes[..size])
 }
 
-fn Store.replace_stage(self, bytes: [u8]) {
+fn Files.replace_stage(self, bytes: [u8]) {
   @stage.resize(0)
 
   // Without this, a power cut could undo the truncation and keep some of the new bytes, which might
@@ -644,6 +664,11 @@ fn Store.replace_stage(self, bytes: [u8]) {
 }
 
 // The claims' terms.
+
+// Whether the store still has its files, and `pages` holds these bytes.
+spec fn has_pages(store: Store, pages: [u8]) -> Bool {
+  store.files is some(files) and io.holds(files.pages.name, pages)
+}
 
 // Each entry's own slot, if the file `pages` holds these bytes.
 spec fn slots_of(entries: [Entry], pages: [u8]) -> [RawSlot] {
@@ -671,7 +696,7 @@ spec fn is_health_of(health: Health, pages: [u8], end: Int) -> Bool {
 
 // Whether the plan that was made is right for these entries and this file.
 spec fn is_planned_from(entries: [Entry], pages: [u8]) -> Bool {
-  every Store.plan returned plan { is_plan_for(plan, entries, pages) }
+  every Files.plan returned plan { is_plan_for(plan, entries, pages) }
 }
 
 spec fn is_plan_for(plan: Plan, entries: [Entry], pages: [u8]) -> Bool {
@@ -718,8 +743,8 @@ spec fn is_synced(file: io.File) -> Bool {
 }
 
 // R9. Each of a repair's first writes blots out the whole of the next damaged slot.
-spec fn is_next_blot(store: Store, damaged: [Page], file: io.File, at: Int, bytes: [u8]) -> Bool {
-  identical(file, store.pages)
+spec fn is_next_blot(files: Files, damaged: [Page], file: io.File, at: Int, bytes: [u8]) -> Bool {
+  identical(file, files.pages)
     and at == 43 * damaged[io.File.write_at.calls.size]
     and bytes.size == 43
     and every byte in bytes { byte == '#' }
@@ -729,7 +754,7 @@ spec fn is_next_blot(store: Store, damaged: [Page], file: io.File, at: Int, byte
 // synced, each of the others puts the batch's next record in its slot, so the stage is left alone
 // from then on.
 spec fn is_next_write(
-  store: Store,
+  files: Files,
   batch: [Record],
   blots: Int,
   file: io.File,
@@ -739,21 +764,21 @@ spec fn is_next_write(
   next = io.File.write_at.calls.size - blots - 1
   if next < 0 {
     io.File.resize returned _
-      and identical(file, store.stage)
+      and identical(file, files.stage)
       and at == 0
       and bytes == layout.stage_bytes(batch)
   } else {
     io.File.sync returned _
       and syncs_since(blots) > 1
       and next < batch.size
-      and is_slot_write(store, batch[next], file, at, bytes)
+      and is_slot_write(files, batch[next], file, at, bytes)
   }
 }
 
 // R12. The first write puts the erasure in the emptied stage. Once that's synced, the second and
 // last puts it in its slot.
 spec fn is_next_erase_write(
-  store: Store,
+  files: Files,
   erasure: Erasure,
   file: io.File,
   at: Int,
@@ -761,26 +786,26 @@ spec fn is_next_erase_write(
 ) -> Bool {
   if io.File.write_at never called {
     io.File.resize returned _
-      and identical(file, store.stage)
+      and identical(file, files.stage)
       and at == 0
       and bytes == layout.erasure_stage_bytes(erasure)
   } else {
-    is_staged(store.stage)
+    is_staged(files.stage)
       and io.File.write_at.calls.size == 1
-      and is_erasure_write(store, erasure, file, at, bytes)
+      and is_erasure_write(files, erasure, file, at, bytes)
   }
 }
 
 // R6. `stage` is synced once it's emptied and once it's written, and `pages` after the last slot.
-spec fn is_next_sync(store: Store, batch_size: Int, blots: Int, file: io.File) -> Bool {
+spec fn is_next_sync(files: Files, batch_size: Int, blots: Int, file: io.File) -> Bool {
   if syncs_since(blots) == 0 {
-    identical(file, store.stage)
+    identical(file, files.stage)
       and io.File.resize returned _
       and io.File.write_at.calls.size == blots
   } else if syncs_since(blots) == 1 {
-    identical(file, store.stage) and io.File.write_at.calls.size == blots + 1
+    identical(file, files.stage) and io.File.write_at.calls.size == blots + 1
   } else {
-    identical(file, store.pages) and io.File.write_at.calls.size == blots + 1 + batch_size
+    identical(file, files.pages) and io.File.write_at.calls.size == blots + 1 + batch_size
   }
 }
 
@@ -809,7 +834,7 @@ spec fn due_count(stage: Stage, pages: [u8]) -> Int {
 }
 
 spec fn is_next_copy(
-  store: Store,
+  files: Files,
   stage: Stage,
   pages: [u8],
   file: io.File,
@@ -819,28 +844,28 @@ spec fn is_next_copy(
   next = io.File.write_at.calls.size
   next < due_count(stage, pages)
     and if stage is :erasure(erasure) {
-      is_erasure_write(store, erasure, file, at, bytes)
+      is_erasure_write(files, erasure, file, at, bytes)
     } else {
-      is_slot_write(store, due_records(stage, pages)[next], file, at, bytes)
+      is_slot_write(files, due_records(stage, pages)[next], file, at, bytes)
     }
 }
 
 // R3. Whether a write puts just this record in its own slot.
-spec fn is_slot_write(store: Store, record: Record, file: io.File, at: Int, bytes: [u8]) -> Bool {
-  identical(file, store.pages)
+spec fn is_slot_write(files: Files, record: Record, file: io.File, at: Int, bytes: [u8]) -> Bool {
+  identical(file, files.pages)
     and at == 43 * record.entry.page
     and bytes == layout.record_bytes(record)
 }
 
 // R11. Whether a write puts just this erasure in its own slot.
 spec fn is_erasure_write(
-  store: Store,
+  files: Files,
   erasure: Erasure,
   file: io.File,
   at: Int,
   bytes: [u8],
 ) -> Bool {
-  identical(file, store.pages)
+  identical(file, files.pages)
     and at == 43 * erasure.page
     and bytes == layout.erasure_bytes(erasure)
 }

@@ -85,7 +85,7 @@ test "list says what get does of each page in its range, wherever the file ends"
 }
 
 test "check counts the cues and names the damage, and ignores bytes beyond the last page" {
-  store = store_with_odd_slots(214)
+  var store = store_with_odd_slots(214)
   expect store.check() == Health { cues: 1, damaged: [2, 3, 4] }
 
   store.flip(9999)
@@ -271,7 +271,7 @@ test "a cut doesn't extend the file for a slot that it never reaches" {
 }
 
 test "a flip extends the file only to the slot's first byte, and a second one undoes it" {
-  store = open_store()
+  var store = open_store()
   store.flip(2)
   expect file("pages") == List.filled(86, u8(0)) + [0xff] and store.get(2) == :damaged
   store.flip(2)
@@ -297,7 +297,7 @@ test "a rewind after a cut is refused, so reopening finishes the scene" {
   var store = open_store()
   store.write([light(1, 10), light(2, 10)])
   store.cut([light(1, 20), light(2, 20)], 142)
-  expect store.rewind() fails _
+  expect store.rewind() fails NeedsRecovery { .. }
 
   reopened = open_store()
   for page in 1..=2 {
