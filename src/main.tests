@@ -608,6 +608,19 @@ test "each line is answered before the next one arrives" with scenarios {
   })
 }
 
+test "a second driver is busy until the first has ended" with scenarios {
+  with_driver(() => {
+    first = start_command("d")
+    expect becomes_true(1s, () => first.stdout() == "stage none restored 0\n")
+    expect run_command("d", input: "write 9:L:1:0:0\n")
+      == CommandResult { exit_code: 1, stderr: "busy\n" }
+
+    first.close_input()
+    expect first.wait_for_exit(1s) == 0
+    expect_session("stage none restored 0", [("get 9", "empty")])
+  })
+}
+
 test "a folder or a file that can't be opened is a storage error" with scenarios {
   with_driver(() => {
     write_file(each("d", "d/pages/in-the-way", "d/stage/in-the-way"), "x")
