@@ -331,7 +331,7 @@ fn make_call(edit store: Store, call: Call) {
   }
 }
 
-test "once any call has stopped partway through a change, every call is refused" {
+test "once any change has stopped partway, the folder is free and the store refuses every call" {
   var store = store_with_cue_and_damage()
   first = each(Call.all)
   Fs.failing_changes = [each(0..10)]
@@ -345,9 +345,11 @@ test "once any call has stopped partway through a change, every call is refused"
   Fs.failing_changes = []
   if not has_stopped {
     expect store.get(1) succeeds
+    expect open("d") fails _
     return
   }
 
+  _reopened = open_store()
   changes = Fs.changes_tried
   for call in Call.all {
     expect make_call(edit store, call) fails NeedsRecovery { .. }
