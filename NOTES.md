@@ -29,7 +29,8 @@ error as the folder is being made is still `storage`, since its cues could then 
 12. However many kills and power cuts there are, a batch that reopening showed as absent never
     appears unless it's sent again.
 13. A folder that can't be synced never gets an `ok`.
-14. A store whose change has stopped partway can never read or change the cues again.
+14. At most one store at a time can read or change a folder's cues, and never one whose change has
+    stopped partway.
 
 Rules 1, 2, 3, 5 and 12 have these limits, which README.md explains:
 - After a failed sync, they hold only if the controller is powered off and on before the folder is
@@ -66,5 +67,7 @@ Rules 1, 2, 3, 5 and 12 have these limits, which README.md explains:
 - `pages` and `stage` may be links to two separate files in the folder. It's `storage` if a link
   leads out of the folder or to a missing file, or makes the two one file. For a link out of the
   folder, a line that says why comes first.
+- A folder is also `busy` if, through a link, it shares either file with one that's open. It's
+  `storage` if its files can't be locked.
 - If standard output can't be written, the driver carries on, and exits 101 in place of 0. A closed
   pipe ends it at once.

@@ -19,6 +19,9 @@ commands and the file formats, and NOTES.md has the rules that must always hold.
 End every command with an LF, even the last one in a file. Without it the command may have been cut
 short, so the driver doesn't run it, and answers `error unfinished`.
 
+Only one driver or store can have a folder at a time. Another driver prints `busy` to standard error
+and exits 1. The folder is free as soon as the first one ends or is killed, with nothing to clean up.
+
 ## Finding damage and putting it right
 Whenever the cues have changed and `check` finds no damage, keep a `list` of them, best on another
 disk. This goes on from the folder above:
@@ -97,6 +100,10 @@ A refused batch or erase, or a backward range, fails with a `rules.Refusal`, and
 an `io.Error`. After a change has stopped partway, every call on that store fails with
 `NeedsRecovery`, even a drill, and you have to open the folder again. Before you do that after an
 `io.Error`, see the first limit below.
+
+While a store is open, any other `open` of its folder fails at once with `store.Busy`, even in the
+same program. The folder is free once a change through the store stops partway, or the store is let
+go: at the end of its block, or earlier by `_ = take cues`.
 
 ## Limits
 ### After `storage`, power the controller off and on
@@ -186,7 +193,8 @@ only tested: see the next two sections.
 - **Recovery's steps (R7).** It syncs `stage`, makes each of those copies once, to its own
   slot, and counts them. It writes nothing else, never alters `stage`, and only succeeds once it has
   synced `pages`. Only the disk can make it fail, and `open` always runs it.
-- **`open` (P10)** only succeeds if the disk has synced the data folder since both files were opened.
+- **`open` (P10)** only succeeds if the disk has synced the data folder since both files were
+  opened. It only recovers once it has locked both, and never if it fails with `Busy`.
 - **`get` (R8)** gives what the page's own slot holds, whatever the others do, and changes nothing.
   It shows an erased slot as empty.
 - **`list` and `check` (R10)** find in each slot just what `get` would, and change nothing. `list`
@@ -204,6 +212,7 @@ only tested: see the next two sections.
   back, that a sync makes it outlast a power cut, and that a torn write spares the slots beside it.
   So P3 to P5, P7 and P9 are only tested.
 - What they say of a file's contents assumes that nothing else changes it during the operation.
+  The locks don't stop other programs, or a driver from before `busy` was added.
 - They take `pages` and `stage` to be two files. `open` checks that, and the check is only tested.
 - The checksum is proved to be the standard library's CRC-32. That this is R2's is only tested.
 - The rules on refusals are proved of the library. That the driver runs every good command, and
@@ -224,6 +233,9 @@ only tested: see the next two sections.
 - **P9.** The power is cut again and again as two long batches that begin alike, and an erase, are
   staged, until that leaves no folder that hasn't been seen. The batches are tried as writes and as
   repairs. After a kill at each file operation, what reopening finds outlasts a power cut.
+- **That the locks keep a second store out (P11),** by other spellings of the path, by links, and
+  when tasks or built drivers race for a folder. So is that they end when the store is let go, is
+  killed or stops partway.
 - **A power cycle after a failed sync.** Each sync of a write, of recovery and of making the folder
   is made to fail in turn. After a power cycle the batch is whole or absent, and earlier and later
   writes outlast a further power cut.

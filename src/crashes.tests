@@ -43,6 +43,7 @@ fn has_batch_after_recovery() -> Bool {
   has_batch = shows_new_scene(cues)
   expect has_batch or shows_old_scene(cues)
   expect cues.get(bystander) == :valid(light_record(bystander))
+  _ = take cues
   expect store.open("d").1.restored == 0
   has_batch
 }
@@ -118,7 +119,7 @@ test "a write is killed at any point, and then so is recovery, and the next one 
 }
 
 // With four of the 13 slots written, `open` makes this many calls, if opening and reading count.
-const calls_in_recovery = 39
+const calls_in_recovery = 43
 
 // These sync the folder above, which an old folder opens without.
 const calls_above: List<Int> = [1, 2, 3]
@@ -265,6 +266,7 @@ test "without a power cycle, a failed sync of pages can lose half a scene and a 
   var reopened = open_store()
   expect shows_new_scene(reopened)
   for page in [12, 201, 300] { reopened.write([light(page)]) }
+  _ = take reopened
   if each(false, true) { Disk.restart(0) } else { Disk.drop_cache() }
 
   later = open_store()

@@ -4,7 +4,7 @@ import io
 import system { FakeDisk }
 import tasks
 import ./samples { light, light_record }
-import ./store { Store }
+import ./store { Busy, Store }
 
 with Fs, Disk, FileInfo, FileControl = FakeDisk.new()
 
@@ -12,7 +12,7 @@ fn open_store() -> Store { store.open("d").0 }
 
 test "a folder can't be opened twice, until the first store's change stops partway" {
   var first = open_store()
-  expect store.open("d") fails _
+  expect store.open("d") fails Busy { .. }
 
   first.write([light(1, 10), light(2, 10)])
   first.cut([light(1, 20), light(2, 20)], 142)
@@ -33,12 +33,14 @@ fn make_route(route: Route) -> Path {
       "link"
     }
     :linked_from_above => {
-      for name in ["pages", "stage"] { file_details.make_symlink("d/{name}", "above/{name}") }
+      file_details.make_symlink("d/pages", "above/pages")
+      file_details.make_symlink("d/stage", "above/stage")
       "above"
     }
     :hard_linked => {
       name = each("pages", "stage")
-      io.make_folders("beside")
+      _ = store.open("beside")
+      io.remove("beside/{name}")
       file_details.make_hard_link("above/d/{name}", "beside/{name}")
       "beside"
     }
@@ -46,13 +48,14 @@ fn make_route(route: Route) -> Path {
 }
 
 test "by any route, a second open is refused and changes nothing, until the store is let go" {
+  Disk.has_flock = each(true, false)
   var first = store.open("above/d").0
   first.write([light(1)])
   first.flip(1)  // A recovery would mend this.
   path = make_route(each(Route.all))
 
   found = copy Fs.files
-  for _ in 0..2 { expect store.open(path) fails _ }
+  for _ in 0..2 { expect store.open(path) fails Busy { .. } }
   expect Fs.files == found and first.get(1) == :damaged
 
   _ = take first
@@ -62,7 +65,7 @@ test "by any route, a second open is refused and changes nothing, until the stor
 test "a second open doesn't replace files that were removed from under the store" {
   _first = open_store()
   for name in ["pages", "stage"] { io.remove("d/{name}") }
-  expect store.open("d") fails _
+  expect store.open("d") fails Busy { .. }
   expect io.list_names("d").is_empty()
 }
 
@@ -71,7 +74,7 @@ test "tasks that open one folder at the same time never use a version twice" {
     tasks.map([10, 20, 30], level => {
       var written = 0
       for _ in 0..3 {
-        var cues = open_store() catch _ { continue }
+        var cues = open_store() catch Busy(_) { continue }
         cues.write([light(1, level), light(2, level)])
         written += 1
       }
@@ -84,4 +87,9 @@ test "tasks that open one folder at the same time never use a version twice" {
   :valid(record) = cues.get(1) else panic("no task wrote its scene")
   expect record.version == counts.sum()
   expect cues.get(2) == :valid(light_record(2, record.version, record.entry.value))
+}
+
+test "a file that can't be locked is a disk failure, and isn't used" {
+  Disk.lock.answer_next(:failed(:unsupported))
+  expect store.open("d") fails io.Error { .. }
 }

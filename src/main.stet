@@ -24,8 +24,12 @@ fn main() -> u8 {
     return 2
   }
 
-  run("{folder}") catch io.Error(_) {
-    io.print_error("storage")
+  run("{folder}") catch failure {
+    io.print_error(match failure {
+      store.Busy(_) => "busy"
+      io.Error(_) => "storage"
+    })
+
     1
   }
 }

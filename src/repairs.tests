@@ -85,8 +85,7 @@ test "a repair torn at any byte is there exactly if its stage was whole, and can
   expect has_batch == (max_bytes >= bytes_to_stage)
 
   if not has_batch {
-    var reopened = open_store()
-    reopened.repair(batch)
+    open_store().repair(batch)
     expect has_batch_after_recovery()
   }
 }

@@ -29,7 +29,11 @@ pub type Store {
     }
   }
 
-type Files { pages: io.File, stage: io.File }
+// Both files are locked too. Dropping this ends all three locks, and so frees the folder.
+type Files { pages: io.File, stage: io.File, folder_lock: io.Lock? }
+
+// Another store has the folder open, in this process or another.
+pub type Busy {}
 
 // A change stopped partway, and the folder has to be opened again. Until then a read could show
 // half a scene, and a write would truncate the only whole copy of it.
@@ -47,13 +51,17 @@ pub data Health { cues: Size, damaged: List<Page> }
 // The records to store, and those of their pages that are damaged, in ascending order.
 type Plan { batch: Batch, damaged: List<Page> }
 
-// Creates the folder and its files if they're missing, and recovers.
+// Creates the folder and its files if they're missing, and recovers. It fails with `Busy` if
+// another store has them.
 pub fn open(folder: Path) -> (Store, Recovery) {
   // No store is handed out until it has been recovered, and nothing else here writes to its files.
   claim never uses files except [
     files.read,
     io.make_folders,
     io.open_to_write,
+    io.Folder.open_to_edit,
+    io.Folder.lock,
+    Disk.lock,
     Disk.sync,
     Files.recover,
   ]
@@ -75,12 +83,23 @@ pub fn open(folder: Path) -> (Store, Recovery) {
     }
   }
 
+  // R14: neither file is changed until both are locked, and so not by an open that's refused.
+  claim before Files.recover(files) { is_locked(files.pages) and is_locked(files.stage) }
+  claim if fails Busy { Files.recover never called }
+
   make_folder(folder)
-  files = Files { pages: open_file("{folder}/pages"), stage: open_file("{folder}/stage") }
+  folder_lock = lock_folder(folder)
+  files = Files {
+    pages: open_file("{folder}/pages"),
+    stage: open_file("{folder}/stage"),
+    folder_lock,
+  }
 
   // If a link has made them one file, emptying the stage would wipe every cue.
   if files.pages.stat().is_same_file(files.stage.stat()) { fail files.stage.error(:link) }
 
+  lock_file(files.pages)
+  lock_file(files.stage)
   sync_folder(folder)
   recovery = files.recover()
   (Store { files }, recovery)
@@ -92,6 +111,27 @@ fn make_folder(path: Path) {
   is_new = not io.exists(path)
   io.make_folders(path) catch error {
     if is_new { fail error }
+  }
+}
+
+// This keeps a second open from even making a file that's missing. It returns none on a disk that
+// can't lock folders, where the files' own locks have to do.
+fn lock_folder(path: Path) -> io.Lock? {
+  io.Folder.open_to_edit(path).lock(0s) catch error {
+    match error.reason {
+      :busy => fail Busy {}
+      :unsupported => return none
+      else => fail error
+    }
+  }
+}
+
+// Through links, another folder may have the same file.
+fn lock_file(file: io.File) {
+  match Disk.lock(file.handle, 0, system.no_limit, :exclusive) {
+    :done => {}
+    :failed(:busy) => fail Busy {}
+    :failed(reason) => fail file.error(reason)
   }
 }
 
@@ -702,6 +742,12 @@ spec fn is_planned_from(entries: [Entry], pages: [u8]) -> Bool {
 spec fn is_plan_for(plan: Plan, entries: [Entry], pages: [u8]) -> Bool {
   rules.is_plan_for(plan.batch, entries, slots_of(entries, pages))
     and rules.is_damage_in(plan.damaged, entries, slots_of(entries, pages))
+}
+
+spec fn is_locked(file: io.File) -> Bool {
+  any Disk.lock(locked, at, _, mode) returned :done {
+    identical(locked, file.handle) and at == 0 and mode is :exclusive
+  }
 }
 
 spec fn is_untouched() -> Bool {

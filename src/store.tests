@@ -126,6 +126,7 @@ test "recovery copies over empty, damaged and older slots, once, and leaves the 
 
   expect store.get(5) == :damaged
   expect file("stage") == layout.encode_stage(batch)
+  _ = take store
   expect reopen().restored == 0
 }
 
@@ -140,6 +141,7 @@ test "recovery finishes a staged erasure, once, unless the page has been written
     == Recovery { stage: :erasure(erasure), restored: if version < 3 { 1 } else { 0 } }
   expect store.get(1) == if version < 3 { :empty } else { :valid(light_record(1, 3)) }
   expect file("stage") == layout.encode_erasure_stage(erasure)
+  _ = take store
   expect reopen().restored == 0
 }
 
@@ -166,6 +168,7 @@ test "after a write fails partway, the store does nothing until it's opened agai
 
   reopened = open_store()
   expect (reopened.get(1) is :valid(_)) == (reopened.get(2) is :valid(_))
+  _ = take reopened
   expect reopen().restored == 0
 }
 
@@ -289,6 +292,7 @@ test "rewind puts back what was held, however long, and empties the stage if not
     expect file("stage") == junk.bytes
   }
 
+  _ = take store
   open_store().rewind()
   expect file("stage").is_empty()
 }
@@ -345,7 +349,7 @@ test "once any change has stopped partway, the folder is free and the store refu
   Fs.failing_changes = []
   if not has_stopped {
     expect store.get(1) succeeds
-    expect open("d") fails _
+    expect open("d") fails Busy { .. }
     return
   }
 
