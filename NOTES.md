@@ -32,13 +32,16 @@ error as the folder is being made is still `storage`, since its cues could then 
 14. At most one store at a time can read or change a folder's cues, and never one whose change has
     stopped partway.
 
-Rules 1, 2, 3, 5 and 12 have these limits, which README.md explains:
+Rules 1, 2, 3, 5, 10 and 12 have these limits, which README.md explains:
 - After a failed sync, they hold only if the controller is powered off and on before the folder is
   opened again.
 - Recovery copies even a stale stage over a damaged slot (R7). That brings back the page's older
   cue, even one that was erased, and its next version number is used twice. A stale stage from
   before a repair can also bring the old cue or erasure back over the repaired page, with no new
   damage, as the page's version has started again.
+- If `stage` is damaged while a change is only partly in its slots, recovery can't finish it. That
+  can leave half a scene that `check` passes (rule 1), or a torn slot damaged (rule 10). The only
+  warning is `stage bad`, and the remedy is to send the whole batch again.
 - If a folder above the data folder can't be read or synced, a power cut can take away a data folder
   that was just made, with all of its cues (rule 2).
 

@@ -152,6 +152,24 @@ repair, it does so even if the versions are equal.
 So if `stage` may be old and the driver starts with `restored` above 0, compare a `list` with the
 one that you kept. `check` won't show it, as the page isn't damaged.
 
+### After `stage bad`, there may be half a scene
+`stage bad` usually means that a change was interrupted before it touched any page, and all is well.
+But if it was interrupted among its pages, and `stage` was then damaged, recovery has nothing to
+finish it from. Some of the batch's pages are new and the rest are old. The files can't always tell
+these two apart, so the driver prints `stage bad restored 0` for both, and the library's
+`Recovery.stage` is `:bad`.
+
+For example, write pages 1 and 2, `cut 142` new cues for both, change one byte of `stage` and
+reopen. Only page 1 is new, and `check` finds no damage.
+
+So after `stage bad`, do this before you run the show or change anything else. The next change
+replaces `stage`, and the warning goes with it.
+1. Run `check`.
+2. Send the whole of the last batch again: by `repair` if any of its pages is damaged, and otherwise
+   by `write`. If the last change was an erase, send that again.
+3. If you don't know what the last change was, compare a `list` with the one that you kept, and send
+   the whole of each scene that differs.
+
 ### A new folder can be lost if the one above it can't be synced
 The data folder itself has to be readable, and on a disk that can sync folders. If it isn't, opening
 fails with `storage`, whether it's new or old.

@@ -339,6 +339,28 @@ test "a stale stage from before a repair brings the old cue back over it" with s
   })
 }
 
+// This shows a loss that README.md warns of, and that its advice puts it right.
+test "a bad stage can leave half a scene that check passes, until it's sent again" with scenarios {
+  with_driver(() => {
+    write_file(
+      "d/pages",
+      "0000 000000002 L 001 00020 000000 5F85EEC0\n0001 000000001 L 002 00010 000000 D0365588\n",
+    )
+    write_file(
+      "d/stage",
+      "0000 000000002 L 001 00020 000000 5F85EEC0\n0001 000000002 L 002 X0020 000000 401F6C68\n"
+        + "END 065DE000\n",
+    )
+    expect_session("stage bad restored 0", [
+      ("list", "pages 2: 0:L:1:20:0 1:L:2:10:0"),
+      ("check", "cues 2 damaged 0"),
+      ("write 0:L:1:20:0 1:L:2:20:0", "ok 2"),
+      ("get 0", "v3 0:L:1:20:0"),
+      ("get 1", "v2 1:L:2:20:0"),
+    ])
+  })
+}
+
 test "an erased cue is gone, and still gone in the next run" with scenarios {
   with_driver(() => {
     expect_session("stage none restored 0", [
@@ -460,6 +482,11 @@ test "a page at its last version can be erased, and is still full" with scenario
       ("erase 0", "ok 1"),
       ("write 0:L:1:2:0", "error full"),
       ("get 0", "empty"),
+      ("erase 0", "ok 0"),
+      ("write 1:L:1:5:0", "ok 1"),
+      ("erase 1", "ok 1"),
+      ("write 1:L:1:6:0", "ok 1"),
+      ("get 1", "v2 1:L:1:6:0"),
     ])
   })
 }
