@@ -20,7 +20,7 @@ End every command with an LF, even the last one in a file. Without it the comman
 short, so the driver doesn't run it, and answers `error unfinished`.
 
 Only one driver or store can have a folder at a time. Another driver prints `busy` to standard error
-and exits 1. The folder is free as soon as the first one ends or is killed, with nothing to clean up.
+and exits 1. The folder is free as soon as the first one ends or is killed.
 
 ## Finding damage and putting it right
 Whenever the cues have changed and `check` finds no damage, keep a `list` of them, best on another

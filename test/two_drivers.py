@@ -19,7 +19,8 @@ def ask(driver, line):
 
 
 def run(folder, lines):
-    done = subprocess.run([PROGRAM, folder], input=lines, text=True, capture_output=True, timeout=30)
+    command = [PROGRAM, folder]
+    done = subprocess.run(command, input=lines, text=True, capture_output=True, timeout=30)
     return done.returncode, done.stdout, done.stderr
 
 
