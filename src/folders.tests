@@ -52,12 +52,21 @@ test "an old folder opens, however the sync of the one above it fails" {
   expect store.open("above/d").0.get(1) == :empty
 }
 
-test "a new folder opens below one that can't be synced, but not if the disk fails as it's made" {
-  Disk.sync_yielding.answer_next(:failed(each(:invalid, :unsupported)))
-  expect store.open("above/d").0.get(1) == :empty
+test "a new folder opens, however the syncs of those above it fail" {
+  reason = each(system.FsError.invalid, :unsupported, :denied, :read_only, :full, :other)
+  (passes, failures) = each((0, 1), (0, 2), (1, 1), (1, 2), (2, 1))
+  for _ in 0..passes { Disk.sync_yielding.answer_next(:done) }
+  for _ in 0..failures { Disk.sync_yielding.answer_next(:failed(reason)) }
+  expect store.open("top/above/d").0.get(1) == :empty
+}
 
-  Disk.sync_yielding.answer_next(:failed(:other))
-  expect store.open("above/e") fails io.Error { .. }
+test "any one call fails as a folder is made, and it's refused or its first write lasts" {
+  Fs.failing_calls = [each(0..40)]
+  var cues = store.open("d").0 catch io.Error(_) { return }
+  Fs.failing_calls = []
+  cues.write([light(1)])
+  Disk.restart(each(0..4))
+  expect open_store().get(1) == :valid(light_record(1))
 }
 
 // This shows a loss that README.md warns of, so that its warning stays true.
