@@ -1,11 +1,5 @@
 # Notes
 
-## Open question
-Should a new folder open if the disk gives an error in the sync of a folder above it? The ticket
-says that it opens "even if a folder above it can't be read or synced". It does if that folder is
-unreadable or its disk has no such sync, and an old folder opens whatever the error. But a disk
-error as the folder is being made is still `storage`, since its cues could then be lost (rule 2).
-
 ## Rules that must always hold
 1. A scene is never half changed. After a kill or a power cut in a write, a repair or a recovery, a
    batch is there wholly or not at all. A torn repair never leaves a damaged page's old cue beside

@@ -119,10 +119,10 @@ test "a write is killed at any point, and then so is recovery, and the next one 
 }
 
 // With four of the 13 slots written, `open` makes this many calls, if opening and reading count.
-const calls_in_recovery = 43
+const calls_in_recovery = 42
 
-// These sync the folder above, which an old folder opens without.
-const calls_above: List<Int> = [1, 2, 3]
+// These sync the folder above, which a folder opens without.
+const calls_above: List<Int> = [0, 1, 2]
 
 test "any one call fails in recovery, which says so, and the next one finishes the batch" {
   with Fs, Disk, FileInfo, FileControl = disk_after_killed_write(changes_to_stage + 5) {

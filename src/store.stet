@@ -105,12 +105,11 @@ pub fn open(folder: Path) -> (Store, Recovery) {
   (Store { files }, recovery)
 }
 
-// Creates the folder if it's missing, and syncs its name if the folder above allows that. One
-// that's there already opens whatever goes wrong above it.
+// Creates the folder if it's missing, and syncs its name if the folders above allow that. A failure
+// doesn't say whether it came from a sync, so it tries once more before it does without them.
 fn make_folder(path: Path) {
-  is_new = not io.exists(path)
-  io.make_folders(path) catch error {
-    if is_new { fail error }
+  io.make_folders(path) catch _ {
+    io.make_folders(path) catch _ { io.make_folders(path, durable: false) }
   }
 }
 
