@@ -1,43 +1,37 @@
 # Notes
 
 ## Rules that must always hold
-1. A scene is never half changed. After a kill or a power cut in a write, a repair or a recovery, a
-   batch is there wholly or not at all. A torn repair never leaves a damaged page's old cue beside
-   the rest of the new scene.
+1. A change is never half made. After any number of kills and power cuts, in the change or in a
+   recovery, reopening shows it wholly or not at all, and one that it showed as absent never appears
+   unless it's sent again. So a torn repair never leaves a damaged page's old cue beside the rest of
+   the new scene, and an interrupted erase leaves its page with its cue or empty, never damaged.
 2. A write, a repair or an erase that was answered `ok` is never lost. So an erased cue is still
    gone after reopening, even after a kill or a power cut.
 3. Recovery never replaces a valid cue with an older one, or erases a cue that was written after the
    erase, and a second recovery restores nothing.
-4. A refused command changes nothing, and a good batch is never refused.
-5. A page's version starts at 1 and rises by exactly one with each write or repair. Only a damaged
+4. A page's version starts at 1 and rises by exactly one with each write or repair. Only a damaged
    page's version ever starts again, at 1, when it's repaired. An erase leaves the version as it is.
-6. A damaged page is never shown as a cue, and doesn't stop the other pages from working.
+5. A repair or an erase changes only the pages that it names. A repair that's interrupted before its
+   batch is staged may change the bytes of a damaged slot, but only to others that read as
+   `damaged`.
+6. A refused command changes nothing, and a good batch is never refused.
 7. Wherever the input is cut off, the two files end up exactly as if only its whole lines had been
    sent.
-8. A repair changes only the pages that it names. One that's interrupted before its batch is staged
-   may change the bytes of a damaged slot, but only to others that read as `damaged`.
+8. A damaged page is never shown as a cue, and doesn't stop the other pages from working.
 9. `check` and `list` say of each page just what `get` would, and change neither file.
-10. An erase that's interrupted leaves its page, on reopening, with its cue or empty, and never
-    damaged.
-11. An erase changes no other page.
-12. However many kills and power cuts there are, a batch that reopening showed as absent never
-    appears unless it's sent again.
-13. A folder that can't be synced never gets an `ok`.
-14. At most one store at a time can read or change a folder's cues, and never one whose change has
+10. A folder that can't be synced never gets an `ok`.
+11. At most one store at a time can read or change a folder's cues, and never one whose change has
     stopped partway.
 
-Rules 1, 2, 3, 5, 10 and 12 have these limits, which README.md explains:
-- After a failed sync, they hold only if the controller is powered off and on before the folder is
-  opened again.
-- Recovery copies even a stale stage over a damaged slot (R7). That brings back the page's older
-  cue, even one that was erased, and its next version number is used twice. A stale stage from
-  before a repair can also bring the old cue or erasure back over the repaired page, with no new
-  damage, as the page's version has started again.
-- If `stage` is damaged while a change is only partly in its slots, recovery can't finish it. That
-  can leave half a scene that `check` passes (rule 1), or a torn slot damaged (rule 10). The only
-  warning is `stage bad`, and the remedy is to send the whole batch again.
-- If a folder above the data folder can't be read or synced, a power cut can take away a data folder
-  that was just made, with all of its cues (rule 2).
+README.md explains the limits on these, and what to do about each:
+
+| Limit | Rules that it limits |
+|-|-|
+| After a failed sync, the folder is opened again with no power cycle | 1 to 4 |
+| An old stage is copied over a damaged slot or a repaired page | 1 to 4 |
+| `stage` is damaged while a change is only partly in its slots | 1 |
+| A folder above a new data folder can't be read or synced | 2 |
+| The disk loses a whole sector, or `pages` is cut short or deleted | 1, 2, 4 and 5 |
 
 ## Other rules
 - Only a space separates words. A tab or a CR is part of a word, so a line of tabs isn't blank.
@@ -45,8 +39,6 @@ Rules 1, 2, 3, 5, 10 and 12 have these limits, which README.md explains:
   it then ended partway through a line, that line is `unfinished`.
 - A number may have any count of digits, including leading zeros. A huge one is `range`, not
   `malformed`. A sign makes it `malformed`.
-- A stage with no records, more than 64, or a page twice is `bad`. So is one that has anything
-  beside an erasure.
 - An erase takes the last batch's place in the stage, as a write does. So recovery no longer mends
   that batch's pages if they're damaged.
 - An erased page can be damaged like any other. Recovery makes it empty again if the stage still has
@@ -56,7 +48,6 @@ Rules 1, 2, 3, 5, 10 and 12 have these limits, which README.md explains:
 - If a repair is stopped before it empties the stage, recovery still copies from the earlier batch.
   A damaged page that's in that batch goes back to what it was, as if the repair had never been
   sent.
-- `cut`, `flip` and `rewind` sync what they write.
 - A `flip` or a `rewind` that fails as it writes is a change that stopped partway (R13).
 - Each answer is written out before the next command begins.
 - The argument is always the folder, even if it's `--help`. Missing folders above it are created.
