@@ -707,3 +707,69 @@ test "after a kill or a power cut, no scene is mixed and no ok is lost" with sce
 test "after a kill or a disk error, no scene is mixed and no ok is lost" with scenarios {
   with_driver(() => check_interrupted_writes(except: :power_loss))
 }
+
+test "a tab is part of a word, and a number may have any count of digits" with scenarios {
+  huge = "9".repeat(40)
+  with_driver(() => {
+    expect_output(
+      "\n   \nwrite 1:L:1:9:0\r\nget\t1\n\t\n\nget {"0".repeat(40)}1\nget {huge}\nget +1\n"
+        + "write 1:L:1:9:{huge}\nwrite 1:L:0:9:0 2:l:1:9:0\ncheck\n",
+      "stage none restored 0\nerror malformed\nerror unknown\nerror unknown\nempty\nerror range\n"
+        + "error malformed\nerror range\nerror malformed\ncues 0 damaged 0\n",
+    )
+  })
+}
+
+test "the largest batch is recovered, and its last page is repaired and erased" with scenarios {
+  largest = List.filled_by(64, at => "{63 - at}:L:1:5:0").join(" ")
+  with_driver(() => {
+    expect_session(
+      "stage none restored 0",
+      [
+        ("write 64:L:1:5:0 {largest}", "error range"),
+        ("check", "cues 0 damaged 0"),
+        ("cut 2765 {largest}", "cut"),
+      ],
+      exit_code: 3,
+    )
+    expect_session("stage ok restored 64", [
+      ("check", "cues 64 damaged 0"),
+      ("list 62 64", "pages 2: 62:L:1:5:0 63:L:1:5:0"),
+      ("rewind", "ok"),
+      ("flip 63", "ok"),
+    ])
+    expect_session(
+      "stage none restored 0",
+      [("get 63", "damaged"), ("cut 98 repair 63:L:1:9:0", "cut")],
+      exit_code: 3,
+    )
+    expect_session(
+      "stage bad restored 0",
+      [("get 63", "damaged"), ("cut 99 repair 63:L:1:9:0", "cut")],
+      exit_code: 3,
+    )
+    expect_session("stage ok restored 1", [
+      ("get 63", "v1 63:L:1:9:0"),
+      ("erase 63", "ok 1"),
+      ("flip 63", "ok"),
+      ("check", "cues 63 damaged 1: 63"),
+    ])
+    expect_session("stage ok restored 1", [
+      ("get 63", "empty"),
+      ("write 63:M:2:700:0", "ok 1"),
+      ("get 63", "v2 63:M:2:700:0"),
+    ])
+  })
+}
+
+test "a stage with a record beside an erasure is bad, and neither is copied" with scenarios {
+  with_driver(() => {
+    write_file("d/pages", "0000 000000002 L 001 00010 000000 B4B255C3\n")
+    write_file(
+      "d/stage",
+      "0000 000000002 - --- ----- ------ EFFA349B\n0001 000000001 L 001 00020 000000 2A7C84F2\n"
+        + "END 5497536E\n",
+    )
+    expect_session("stage bad restored 0", [("list", "pages 1: 0:L:1:10:0")])
+  })
+}
