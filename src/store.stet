@@ -272,11 +272,7 @@ pub fn Store.erase(edit self, page: Page) -> Bool {
   :valid(record) = slot else return false
 
   erasure = Erasure { page, version: record.version }
-  @change(files => {
-    files.replace_stage(layout.encode_erasure_stage(erasure))
-    files.write_erasure(erasure)
-    files.pages.sync()
-  })
+  @change(files => files.store_erasure(erasure))
 
   true
 }
@@ -299,5 +295,5 @@ fn Store.write_at_most(edit self, entries: [Entry], mode: Mode, max_bytes: Size)
   }
 
   plan = @usable_files().plan(entries, mode)
-  @change(files => files.carry_out(plan, mode, max_bytes))
+  @change(files => files.store_batch(plan, mode, max_bytes))
 }

@@ -7,56 +7,89 @@ type Files { pages: io.File, stage: io.File, folder_lock: io.Lock? }
 // The records to store, and those of their pages that are damaged, in ascending order.
 type Plan { batch: Batch, damaged: List<Page> }
 
-// R6 and R9.
-fn Files.carry_out(self, plan: Plan, mode: Mode, max_bytes: Size) {
-  // No slot is touched until the stage is synced, and every slot that's written is then synced.
-  claim before Files.write_slot(_, _, _) {
-    (identical(@pages, @stage) or is_staged(@stage))
-      and last io.File.sync(file) returned _
-      and identical(file, @stage)
+// What's to be written over one page's slot.
+type SlotWrite { page: Page, bytes: List<u8> }
+  claim @bytes.size == 43
+
+fn SlotWrite.of_record(record: Record) -> SlotWrite {
+  SlotWrite { page: record.page(), bytes: layout.encode_record(record) }
+}
+
+fn SlotWrite.of_erasure(erasure: Erasure) -> SlotWrite {
+  SlotWrite { page: erasure.page, bytes: layout.encode_erasure(erasure) }
+}
+
+// How many more bytes a change may write, across both files. Only the drill `cut` sets a limit.
+type Budget { bytes_left: Size = system.no_limit }
+
+// Returns as many of the first bytes as may be written, and counts them as spent.
+fn Budget.spend(edit self, bytes: [u8]) -> [u8] {
+  allowed = bytes.first_items(@bytes_left)
+  @bytes_left -= allowed.size
+  allowed
+}
+
+// A repair first blots out its damaged slots (R9).
+fn Files.store_batch(self, plan: Plan, mode: Mode, max_bytes: Size) {
+  // No record is written until the stage is synced, and every slot that's written is then synced.
+  claim before io.File.write_at(file, _, bytes) {
+    identical(file, @stage)
+      or (mode is :repair and io.File.resize never called and every byte in bytes { byte == '#' })
+      or (is_staged(@stage) and last io.File.sync(synced) returned _ and identical(synced, @stage))
   }
 
   claim if succeeds {
-    after Files.write_slot(_, _, _) returned _ {
+    after io.File.write_at(_, _, _) returned _ {
       last io.File.sync(file) returned _ and identical(file, @pages)
     }
   }
 
-  Plan { batch, damaged } = plan
-  staged = layout.encode_stage(batch)
-  if mode is :repair { @blot_out(damaged, max_bytes) }
+  var budget = Budget { bytes_left: max_bytes }
 
-  spec blots = io.File.write_at.calls.size
-  var bytes_left = max_bytes - damaged.size * layout.record_size
-  @replace_stage(staged.first_items(max(bytes_left, 0)))
-  bytes_left -= staged.size
-  for at, record in batch {
-    invariant not has_io_failed()
-    invariant identical(@pages, @stage) or is_staged(@stage)
-    invariant io.File.write_at.calls.size == blots + 1 + at
-      and bytes_left == max_bytes - 43 * damaged.size - staged.size - 43 * at
+  // A record that's torn over a damaged slot could complete the old one, and recovery would keep
+  // that in place of the staged version 1. So the old bytes must be gone from the disk before the
+  // stage is whole, as from then on recovery may write the record too.
+  if mode is :repair {
+    @write_slots(plan.damaged.map(page => SlotWrite { page, bytes: layout.blot }), edit budget)
+  }
 
-    if bytes_left <= 0 { break }
-    @write_slot(record, max_bytes: bytes_left)
-    bytes_left -= layout.record_size
+  records = plan.batch.map(record => SlotWrite.of_record(record))
+  prove every at, write in records {
+    write.page == plan.batch[at].entry.page and write.bytes == layout.record_bytes(plan.batch[at])
+  }
+
+  @stage_and_write(layout.encode_stage(plan.batch), records, edit budget)
+}
+
+fn Files.store_erasure(self, erasure: Erasure) {
+  var unlimited = Budget {}
+  staged = layout.encode_erasure_stage(erasure)
+  @stage_and_write(staged, [SlotWrite.of_erasure(erasure)], edit unlimited)
+}
+
+// R6, for a batch or an erasure: no slot is touched until the whole change is safe in the stage.
+fn Files.stage_and_write(self, staged: [u8], writes: [SlotWrite], edit budget: Budget) {
+  @replace_stage(budget.spend(staged))
+  @write_slots(writes, edit budget)
+}
+
+// Makes the writes in turn, as far as the budget goes, and syncs them.
+fn Files.write_slots(self, writes: [SlotWrite], edit budget: Budget) {
+  spec writes_before = io.File.write_at.calls.size
+  spec bytes_before = budget.bytes_left
+  for at, write in writes {
+    invariant io.File.write_at.calls.size == writes_before + at and not has_io_failed()
+    invariant budget.bytes_left >= bytes_before - 43 * at
+
+    if budget.bytes_left == 0 { break }
+    @write_slot(write.page, budget.spend(write.bytes))
   }
 
   @pages.sync()
 }
 
-// R9. A record that's torn over a damaged slot could complete the old one, and recovery would keep
-// that in place of the staged version 1. So the old bytes must be gone from the disk before the
-// stage is whole, as from then on recovery may write the record too.
-fn Files.blot_out(self, damaged: [Page], max_bytes: Size) {
-  for at, page in damaged {
-    invariant io.File.write_at.calls.size == at and not has_io_failed()
-
-    bytes_left = max_bytes - at * layout.record_size
-    if bytes_left <= 0 { break }
-    @pages.write_at(layout.slot_offset(page), layout.blot.first_items(bytes_left))
-  }
-
-  @pages.sync()
+fn Files.write_slot(self, page: Page, bytes: [u8]) {
+  @pages.write_at(layout.slot_offset(page), bytes)
 }
 
 fn Files.plan(self, entries: [Entry], mode: Mode) -> Plan {
@@ -116,15 +149,6 @@ fn Files.read_slots(self, first: Page, last: Page) -> List<Slot> {
     in_file = bytes[min(start, size)..min(start + layout.record_size, size)]
     layout.decode_slot(first + at, in_file).shown()
   })
-}
-
-fn Files.write_slot(self, record: Record, max_bytes: Size = layout.record_size) {
-  bytes = layout.encode_record(record)
-  @pages.write_at(layout.slot_offset(record.page()), bytes.first_items(max_bytes))
-}
-
-fn Files.write_erasure(self, erasure: Erasure) {
-  @pages.write_at(layout.slot_offset(erasure.page), layout.encode_erasure(erasure))
 }
 
 fn Files.read_stage(self) -> Stage {

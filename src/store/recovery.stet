@@ -8,13 +8,13 @@ fn Files.recover(self) -> Recovery {
     last io.File.sync(file) returned _ and identical(file, @stage)
   }
 
-  claim before Files.write_slot(_, record, _) {
+  claim before Files.restore_record(_, record) {
     last Files.read_slot(_, page) returned slot
       and page == record.page()
       and rules.may_restore(slot, record.version)
   }
 
-  claim before Files.write_erasure(_, erasure) {
+  claim before Files.restore_erasure(_, erasure) {
     last Files.read_slot(_, page) returned slot
       and page == erasure.page
       and rules.may_restore_erasure(slot, erasure.version)
@@ -83,13 +83,13 @@ fn Files.recover(self) -> Recovery {
           due_record_is_next(batch, at, pages)
         }
 
-        @write_slot(record)
+        @restore_record(record)
         restored += 1
       }
     }
   } else if stage is :erasure(erasure) {
     if rules.may_restore_erasure(@read_slot(erasure.page), erasure.version) {
-      @write_erasure(erasure)
+      @restore_erasure(erasure)
       restored += 1
     }
   }
@@ -97,6 +97,14 @@ fn Files.recover(self) -> Recovery {
   // Even if nothing was copied, the slots must be durable before a write truncates the stage.
   @pages.sync()
   Recovery { stage, restored }
+}
+
+fn Files.restore_record(self, record: Record) {
+  @write_slot(record.page(), layout.encode_record(record))
+}
+
+fn Files.restore_erasure(self, erasure: Erasure) {
+  @write_slot(erasure.page, layout.encode_erasure(erasure))
 }
 
 // The claims' terms.
