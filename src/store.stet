@@ -1,6 +1,9 @@
 // The library: cue pages in a folder, where each batch is staged before it's written in place.
 // A call fails with an `io.Error` if a file can't be opened, read, written or synced.
-part store/opening, store/recovery, store/drills, store/files, store/terms
+//
+// This file has the calls on an open store, and `open` is in store/opening.stet. In comments, R6 or
+// P2 names one of SPEC.md's rules or promises.
+part store/opening, store/recovery, store/drills, store/files, store/steps, store/terms
 
 import io
 import system
@@ -24,11 +27,37 @@ pub type Store {
     (@files is none) == (old @files is none or (fails and not is_untouched()))
   }
 
+  // Until it stops, it keeps the files that it was opened with.
+  claim every pub method { @files is none or identical(@files, old @files) }
+
   // No stage can be torn into the remains of another, as those are gone from the disk by then.
   claim every pub method except [flip, hold] {
-    before io.File.write_at(file, _, _) {
-      old @files is some(files) and (identical(file, files.pages) or is_emptied(file))
+    before io.File.write_at(file, _, _) { is_pages(old self, file) or is_emptied(file) }
+  }
+
+  // A write, a repair or an erase does all of its reading first. It then carries out at most one
+  // plan, uncut and on its own files, by the steps that `Files.carry_out` claims.
+  claim every pub method except [cut, flip, hold, rewind] {
+    before io.File.read_at(_, _, _) { is_untouched() }
+  }
+
+  claim every pub method except [cut, flip, hold, rewind] {
+    before Files.carry_out(files, _, max_bytes) {
+      is_untouched()
+        and not has_io_failed()
+        and has_files(old self, files)
+        and max_bytes == system.no_limit
     }
+  }
+
+  // None of those three succeeds after a file call has failed.
+  claim every pub method except [cut, flip, hold, rewind] {
+    if succeeds { not has_io_failed() }
+  }
+
+  // A refusal changes nothing.
+  claim every pub method except [flip, hold, rewind] {
+    if fails rules.Refusal(_) { is_untouched() }
   }
 
 // Another store has the folder open, in this process or another.
@@ -112,48 +141,29 @@ pub fn Store.check(self) -> Health {
 
 // Stores all of the entries durably, or fails with a `rules.Refusal` and changes nothing.
 pub fn Store.write(edit self, entries: [Entry]) {
-  // P2: unless the disk fails, it refuses exactly what the spec does, and plans from its own slots.
+  // P2: unless the disk fails, it refuses exactly what the spec does.
   claim every pages: List<u8> {
     if has_pages(old self, pages) and not has_io_failed() {
       if rules.first_refusal(entries, slots_of(entries, pages), :write) is some(refusal) {
         fails rules.Refusal(given) and given == refusal
       } else {
-        succeeds and is_planned_from(entries, pages)
+        succeeds
       }
     }
   }
 
-  // R6: once it has read the slots, it takes these steps in turn, and no others.
-  claim never uses files except [io.File.read_at, io.File.resize, io.File.write_at, io.File.sync]
-  claim before io.File.read_at(_, _, _) { is_untouched() }
-  claim before io.File.resize(file, size) {
-    is_untouched()
-      and Files.plan returned _
-      and old @files is some(files)
-      and identical(file, files.stage)
-      and size == 0
+  // R6: it plans from its own slots, and only succeeds once it has carried out that plan.
+  claim never uses files except [io.File.read_at, Files.carry_out]
+  claim before Files.carry_out(_, plan, _) {
+    has_shape_for(plan, entries, :write) and every pages: List<u8> {
+      if has_pages(old self, pages) { is_plan_for(plan, entries, pages) }
+    }
   }
 
-  claim before io.File.write_at(file, at, bytes) {
-    not has_io_failed()
-      and old @files is some(files)
-      and last Files.plan returned plan
-      and is_next_write(files, plan.batch, 0, file, at, bytes)
-  }
+  claim if succeeds { Files.carry_out returned _ }
 
-  claim before io.File.sync(file) {
-    old @files is some(files) and is_next_sync(files, entries.size, 0, file)
-  }
-
-  // It only succeeds once it has taken every step, and a refusal takes none.
-  claim if succeeds { io.File.sync.calls.size == 3 and not has_io_failed() }
-  claim if succeeds {
-    last io.File.sync(file) returned _ and @files is some(files) and identical(file, files.pages)
-  }
-
-  claim if fails rules.Refusal(_) { is_untouched() }
-
-  @write_at_most(entries, :write, system.no_limit)
+  plan = @usable_files().plan(entries, :write)
+  @change(files => files.carry_out(plan))
 }
 
 // As `write`, but for a batch with at least one damaged page, whose version starts again at 1.
@@ -164,56 +174,29 @@ pub fn Store.repair(edit self, entries: [Entry]) {
       if rules.first_refusal(entries, slots_of(entries, pages), :repair) is some(refusal) {
         fails rules.Refusal(given) and given == refusal
       } else {
-        succeeds and is_planned_from(entries, pages)
+        succeeds
       }
     }
   }
 
-  // R9: once it has read the slots, it blots out the damaged ones and syncs them, and only then
-  // takes the steps of R6.
-  claim never uses files except [io.File.read_at, io.File.resize, io.File.write_at, io.File.sync]
-  claim before io.File.read_at(_, _, _) { is_untouched() }
-  claim before io.File.resize(file, size) {
-    io.File.sync.calls.size == 1
-      and io.File.resize never called
-      and not has_io_failed()
-      and old @files is some(files)
-      and identical(file, files.stage)
-      and size == 0
+  // R9: the same, with a plan that also blots out the damaged slots.
+  claim never uses files except [io.File.read_at, Files.carry_out]
+  claim before Files.carry_out(_, plan, _) {
+    has_shape_for(plan, entries, :repair) and every pages: List<u8> {
+      if has_pages(old self, pages) { is_plan_for(plan, entries, pages) }
+    }
   }
 
-  claim before io.File.write_at(file, at, bytes) {
-    not has_io_failed()
-      and old @files is some(files)
-      and last Files.plan returned plan
-      and if io.File.write_at.calls.size < plan.damaged.size {
-        is_next_blot(files, plan.damaged, file, at, bytes)
-      } else {
-        is_next_write(files, plan.batch, plan.damaged.size, file, at, bytes)
-      }
-  }
-
-  claim before io.File.sync(file) {
-    old @files is some(files)
-      and last Files.plan returned plan
-      and if io.File.sync never called {
-        identical(file, files.pages) and io.File.write_at.calls.size == plan.damaged.size > 0
-      } else {
-        is_next_sync(files, entries.size, plan.damaged.size, file)
-      }
-  }
-
-  // It only succeeds once it has taken every step, and a refusal takes none.
-  claim if succeeds { io.File.sync.calls.size == 4 and not has_io_failed() }
-  claim if fails rules.Refusal(_) { is_untouched() }
+  claim if succeeds { Files.carry_out returned _ }
 
   // The harm (P6): whatever it writes to `pages` lies inside the slot of a page that it names.
   claim before io.File.write_at(file, at, bytes) {
-    (old @files is some(files) and identical(file, files.stage))
+    is_stage(old self, file)
       or (bytes.size == 43 and any entry in entries { at == 43 * entry.page })
   }
 
-  @write_at_most(entries, :repair, system.no_limit)
+  plan = @usable_files().plan(entries, :repair)
+  @change(files => files.carry_out(plan))
 }
 
 // Takes the cue off the page durably, and returns whether there was one. If the page is damaged, it
@@ -230,49 +213,33 @@ pub fn Store.erase(edit self, page: Page) -> Bool {
     }
   }
 
-  // R12: once it has read the slot, it takes the steps of R6 in turn, and no others. The erasure
-  // has the version of the cue that the file holds (P8).
-  claim never uses files except [io.File.read_at, io.File.resize, io.File.write_at, io.File.sync]
-  claim before io.File.read_at(_, _, _) { is_untouched() }
-  claim before io.File.resize(file, size) {
-    is_untouched() and old @files is some(files) and identical(file, files.stage) and size == 0
-  }
-
-  claim before io.File.write_at(file, at, bytes) {
-    not has_io_failed() and old @files is some(files) and every pages: List<u8> {
-      if io.holds(files.pages.name, pages) {
-        layout.slot_in(pages, page) is :valid(record)
-          and is_next_erase_write(files, Erasure { page, version: record.version }, file, at, bytes)
+  // R12: the erasure has the version of the cue that the file holds (P8).
+  claim never uses files except [io.File.read_at, Files.carry_out]
+  claim before Files.carry_out(_, plan, _) {
+    plan is :erase(erasure) and erasure.page == page and every pages: List<u8> {
+      if has_pages(old self, pages) {
+        layout.slot_in(pages, page) is :valid(record) and erasure.version == record.version
       }
     }
   }
 
-  claim before io.File.sync(file) {
-    old @files is some(files) and is_next_sync(files, 1, 0, file)
-  }
-
-  // It only reports a cue once it has taken every step. A refusal or an empty page takes none.
-  claim if succeeds { not has_io_failed() }
+  // It only reports a cue once it has carried out that plan, and leaves an empty page untouched.
   claim if succeeds {
-    if result { io.File.sync.calls.size == 3 } else { is_untouched() }
+    if result { Files.carry_out returned _ } else { is_untouched() }
   }
-
-  claim if fails rules.Refusal(_) { is_untouched() }
 
   // The harm (P8): whatever it writes to `pages` lies inside the page's own slot, and it doesn't
   // touch that until the stage is safe on the disk.
   claim before io.File.write_at(file, at, bytes) {
-    old @files is some(files)
-      and (identical(file, files.stage)
-        or (at == 43 * page and bytes.size == 43 and is_staged(files.stage)))
+    is_stage(old self, file) or (at == 43 * page and bytes.size == 43 and has_staged(old self))
   }
 
   slot = @usable_files().read_slot(page)
   if slot is :damaged { fail rules.Refusal.damaged }
   :valid(record) = slot else return false
 
-  erasure = Erasure { page, version: record.version }
-  @change(files => files.store_erasure(erasure))
+  plan = Plan.erase(Erasure { page, version: record.version })
+  @change(files => files.carry_out(plan))
 
   true
 }
@@ -284,16 +251,4 @@ fn Store.change(edit self, work: fn(Files) fails io.Error) {
   files = @files.take() else fail NeedsRecovery {}
   work(files)
   @files = files
-}
-
-// `cut` shares this, so that the drill tears the same code that a power cut would.
-fn Store.write_at_most(edit self, entries: [Entry], mode: Mode, max_bytes: Size) {
-  // What the claims of `write` need to know.
-  claim if succeeds { not has_io_failed() }
-  claim every pages: List<u8> {
-    if succeeds and has_pages(old self, pages) { is_planned_from(entries, pages) }
-  }
-
-  plan = @usable_files().plan(entries, mode)
-  @change(files => files.store_batch(plan, mode, max_bytes))
 }

@@ -8,10 +8,10 @@ pub fn Store.cut(edit self, entries: [Entry], max_bytes: Size, mode: Mode = :wri
     are_writes_synced() and are_truncations_synced() and @files is none
   }
 
-  claim if fails rules.Refusal(_) { is_untouched() }
   claim (@files is none) == (old @files is none or not is_untouched())
 
-  @write_at_most(entries, mode, max_bytes)
+  plan = @usable_files().plan(entries, mode)
+  @change(files => files.carry_out(plan, max_bytes))
   @files = none
 }
 
@@ -19,10 +19,7 @@ pub fn Store.cut(edit self, entries: [Entry], max_bytes: Size, mode: Mode = :wri
 pub fn Store.flip(edit self, page: Page) {
   claim never uses files except [io.File.read_at, io.File.write_at, io.File.sync]
   claim before io.File.write_at(file, at, bytes) {
-    old @files is some(files)
-      and identical(file, files.pages)
-      and at == 43 * page
-      and bytes.size == 1
+    is_pages(old self, file) and at == 43 * page and bytes.size == 1
   }
 
   claim if succeeds { are_writes_synced() }
@@ -45,14 +42,8 @@ pub fn Store.hold(edit self) {
 // A fault drill: puts back the bytes that `hold` remembered, if any.
 pub fn Store.rewind(edit self) {
   claim never uses files except [io.File.resize, io.File.write_at, io.File.sync]
-  claim before io.File.resize(file, _) {
-    old @files is some(files) and identical(file, files.stage)
-  }
-
-  claim before io.File.write_at(file, _, _) {
-    old @files is some(files) and identical(file, files.stage)
-  }
-
+  claim before io.File.resize(file, _) { is_stage(old self, file) }
+  claim before io.File.write_at(file, _, _) { is_stage(old self, file) }
   claim if succeeds { are_writes_synced() and are_truncations_synced() }
 
   held = @held

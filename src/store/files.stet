@@ -4,14 +4,16 @@ part of store
 // Both files are locked too. Dropping this ends all three locks, and so frees the folder.
 type Files { pages: io.File, stage: io.File, folder_lock: io.Lock? }
 
-// The records to store, and those of their pages that are damaged, in ascending order.
-type Plan { batch: Batch, damaged: List<Page> }
+// What one change is to store. A repair's `damaged` are its damaged pages, in ascending order.
+type Plan = write(Batch) | repair(batch: Batch, damaged: List<Page>) | erase(Erasure)
 
 // What's to be written over one page's slot.
 type SlotWrite { page: Page, bytes: List<u8> }
   claim @bytes.size == 43
 
 fn SlotWrite.of_record(record: Record) -> SlotWrite {
+  claim result.page == record.entry.page and result.bytes == layout.record_bytes(record)
+
   SlotWrite { page: record.page(), bytes: layout.encode_record(record) }
 }
 
@@ -20,7 +22,7 @@ fn SlotWrite.of_erasure(erasure: Erasure) -> SlotWrite {
 }
 
 // How many more bytes a change may write, across both files. Only the drill `cut` sets a limit.
-type Budget { bytes_left: Size = system.no_limit }
+type Budget { bytes_left: Size }
 
 // Returns as many of the first bytes as may be written, and counts them as spent.
 fn Budget.spend(edit self, bytes: [u8]) -> [u8] {
@@ -29,52 +31,83 @@ fn Budget.spend(edit self, bytes: [u8]) -> [u8] {
   allowed
 }
 
-// A repair first blots out its damaged slots (R9).
-fn Files.store_batch(self, plan: Plan, mode: Mode, max_bytes: Size) {
-  // No record is written until the stage is synced, and every slot that's written is then synced.
+// Makes a change, or as much of it as `max_bytes` allows. `cut` shares this, so that the drill
+// tears the same code that a power cut would.
+fn Files.carry_out(self, plan: Plan, max_bytes: Size = system.no_limit) {
+  proved require if plan is :repair(_, damaged) { damaged.size <= 64 }
+
+  // R6, R9 and R12: unless it's cut, it takes the plan's steps in turn and no others, and only
+  // succeeds once it has taken them all.
+  spec is_cut = max_bytes < system.no_limit
+  spec steps = steps_of(self, plan)
+  claim never uses files except [io.File.resize, io.File.write_at, io.File.sync]
+  claim before io.File.resize(file, size) { is_cut or is_next(:resize(file, size), steps) }
+  claim before io.File.write_at(file, at, bytes) {
+    is_cut or is_next(:write(file, at, bytes), steps)
+  }
+
+  claim before io.File.sync(file) { is_cut or is_next(:sync(file), steps) }
+  claim if succeeds { is_cut or steps_taken() == steps.size }
+  claim fails == has_io_failed()
+
+  // The claims above leave out a `cut`, so these give the order of the syncs for any change. The
+  // stage is written once it's empty on the disk, and a record once the stage is safe there.
+  claim before io.File.write_at(file, _, _) { identical(file, @pages) or is_emptied(file) }
   claim before io.File.write_at(file, _, bytes) {
     identical(file, @stage)
-      or (mode is :repair and io.File.resize never called and every byte in bytes { byte == '#' })
-      or (is_staged(@stage) and last io.File.sync(synced) returned _ and identical(synced, @stage))
+      or (plan is :repair(_, _) and is_blot(bytes))
+      or (is_staged(@stage) and is_last_synced(@stage))
   }
 
   claim if succeeds {
-    after io.File.write_at(_, _, _) returned _ {
-      last io.File.sync(file) returned _ and identical(file, @pages)
-    }
+    are_writes_synced() and are_truncations_synced() and is_last_synced(@pages)
+  }
+
+  // What the claims about harm in `repair` and `erase` need to know.
+  claim before io.File.write_at(file, at, bytes) {
+    is_cut or identical(file, @stage) or (bytes.size == 43 and names_slot_at(plan, at))
   }
 
   var budget = Budget { bytes_left: max_bytes }
-
-  // A record that's torn over a damaged slot could complete the old one, and recovery would keep
-  // that in place of the staged version 1. So the old bytes must be gone from the disk before the
-  // stage is whole, as from then on recovery may write the record too.
-  if mode is :repair {
-    @write_slots(plan.damaged.map(page => SlotWrite { page, bytes: layout.blot }), edit budget)
+  match plan {
+    :write(batch) => @store_batch(batch, edit budget)
+    :repair(batch, damaged) => {
+      @blot_out(damaged, edit budget)
+      @store_batch(batch, edit budget)
+    }
+    :erase(erasure) => @store_erasure(erasure, edit budget)
   }
-
-  records = plan.batch.map(record => SlotWrite.of_record(record))
-  prove every at, write in records {
-    write.page == plan.batch[at].entry.page and write.bytes == layout.record_bytes(plan.batch[at])
-  }
-
-  @stage_and_write(layout.encode_stage(plan.batch), records, edit budget)
 }
 
-fn Files.store_erasure(self, erasure: Erasure) {
-  var unlimited = Budget {}
+// R9. A record that's torn over a damaged slot could complete the old one, and recovery would keep
+// that in place of the staged version 1. So the old bytes must be gone from the disk before the
+// stage is whole, as from then on recovery may write the record too.
+fn Files.blot_out(self, damaged: [Page], edit budget: Budget) {
+  @write_slots(damaged.map(page => SlotWrite { page, bytes: layout.blot }), edit budget)
+}
+
+fn Files.store_batch(self, batch: Batch, edit budget: Budget) {
+  records = batch.map(record => SlotWrite.of_record(record))
+  @stage_and_write(layout.encode_stage(batch), records, edit budget)
+}
+
+fn Files.store_erasure(self, erasure: Erasure, edit budget: Budget) {
   staged = layout.encode_erasure_stage(erasure)
-  @stage_and_write(staged, [SlotWrite.of_erasure(erasure)], edit unlimited)
+  @stage_and_write(staged, [SlotWrite.of_erasure(erasure)], edit budget)
 }
 
 // R6, for a batch or an erasure: no slot is touched until the whole change is safe in the stage.
 fn Files.stage_and_write(self, staged: [u8], writes: [SlotWrite], edit budget: Budget) {
+  claim if succeeds { are_writes_synced() and are_truncations_synced() }
+
   @replace_stage(budget.spend(staged))
   @write_slots(writes, edit budget)
 }
 
 // Makes the writes in turn, as far as the budget goes, and syncs them.
 fn Files.write_slots(self, writes: [SlotWrite], edit budget: Budget) {
+  claim if succeeds { are_writes_synced() }
+
   spec writes_before = io.File.write_at.calls.size
   spec bytes_before = budget.bytes_left
   for at, write in writes {
@@ -95,11 +128,8 @@ fn Files.write_slot(self, page: Page, bytes: [u8]) {
 fn Files.plan(self, entries: [Entry], mode: Mode) -> Plan {
   // P2, of the slots that the file holds.
   claim never uses files except [files.read]
-  claim if succeeds {
-    result.damaged.is_empty() == (mode is :write) and result.damaged.size <= 64
-  }
-
   claim if succeeds { io.File.read_at never failed }
+  claim if succeeds { has_shape_for(result, entries, mode) }
   claim every pages: List<u8> {
     if io.holds(@pages.name, pages) and io.File.read_at never failed {
       if rules.first_refusal(entries, slots_of(entries, pages), mode) is some(refusal) {
@@ -117,7 +147,11 @@ fn Files.plan(self, entries: [Entry], mode: Mode) -> Plan {
     if io.holds(@pages.name, pages) { slots == slots_of(entries, pages) }
   }
 
-  Plan { batch: rules.plan(entries, slots, mode), damaged: rules.damaged_pages(entries, slots) }
+  batch = rules.plan(entries, slots, mode)
+  match mode {
+    :write => :write(batch)
+    :repair => :repair(batch, rules.damaged_pages(entries, slots))
+  }
 }
 
 fn Files.read_slot(self, page: Page) -> RawSlot {

@@ -4,10 +4,7 @@ part of store
 // R7. The run that left the files may have been killed before any of its syncs.
 fn Files.recover(self) -> Recovery {
   // It copies only from a stage that it has synced, and only what the restore decision allows.
-  claim before io.File.write_at(_, _, _) {
-    last io.File.sync(file) returned _ and identical(file, @stage)
-  }
-
+  claim before io.File.write_at(_, _, _) { is_last_synced(@stage) }
   claim before Files.restore_record(_, record) {
     last Files.read_slot(_, page) returned slot
       and page == record.page()
@@ -21,10 +18,8 @@ fn Files.recover(self) -> Recovery {
   }
 
   // Whether or not it copies anything, it syncs `stage`, and ends by syncing `pages`.
-  claim if succeeds { is_synced(@stage) }
-  claim if succeeds { are_writes_synced() }
   claim if succeeds {
-    last io.File.sync(file) returned _ and identical(file, @pages)
+    is_synced(@stage) and are_writes_synced() and is_last_synced(@pages)
   }
 
   // It never alters `stage`, and changes `pages` only by making the next copy that's due.
@@ -33,7 +28,8 @@ fn Files.recover(self) -> Recovery {
   claim before io.File.write_at(file, at, bytes) {
     every pages: List<u8> {
       if io.holds(@pages.name, pages) {
-        last Files.read_stage returned stage and is_next_copy(self, stage, pages, file, at, bytes)
+        last Files.read_stage returned stage
+          and is_next_copy(:write(file, at, bytes), self, stage, pages)
       }
     }
   }
@@ -128,20 +124,14 @@ spec fn due_count(stage: Stage, pages: [u8]) -> Int {
   }
 }
 
-spec fn is_next_copy(
-  files: Files,
-  stage: Stage,
-  pages: [u8],
-  file: io.File,
-  at: Int,
-  bytes: [u8],
-) -> Bool {
+// Whether this step makes the next of those copies.
+spec fn is_next_copy(step: Step, files: Files, stage: Stage, pages: [u8]) -> Bool {
   next = io.File.write_at.calls.size
   next < due_count(stage, pages)
     and if stage is :erasure(erasure) {
-      is_erasure_write(files, erasure, file, at, bytes)
+      identical(step, erasure_step(files, erasure))
     } else {
-      is_slot_write(files, due_records(stage, pages)[next], file, at, bytes)
+      identical(step, record_step(files, due_records(stage, pages)[next]))
     }
 }
 

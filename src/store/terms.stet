@@ -7,6 +7,20 @@ spec fn has_pages(store: Store, pages: [u8]) -> Bool {
   store.files is some(files) and io.holds(files.pages.name, pages)
 }
 
+spec fn has_files(store: Store, files: Files) -> Bool {
+  store.files is some(own) and identical(files, own)
+}
+
+spec fn is_pages(store: Store, file: io.File) -> Bool {
+  store.files is some(files) and identical(file, files.pages)
+}
+
+spec fn is_stage(store: Store, file: io.File) -> Bool {
+  store.files is some(files) and identical(file, files.stage)
+}
+
+spec fn has_staged(store: Store) -> Bool { store.files is some(files) and is_staged(files.stage) }
+
 // Each entry's own slot, if the file `pages` holds these bytes.
 spec fn slots_of(entries: [Entry], pages: [u8]) -> [RawSlot] {
   entries.map(entry => layout.slot_in(pages, entry.page))
@@ -31,14 +45,48 @@ spec fn is_health_of(health: Health, pages: [u8], end: Int) -> Bool {
     and health.damaged == range_list(0, end).filter(page => layout.page_in(pages, page) is :damaged)
 }
 
-// Whether the plan that was made is right for these entries and this file.
-spec fn is_planned_from(entries: [Entry], pages: [u8]) -> Bool {
-  every Files.plan returned plan { is_plan_for(plan, entries, pages) }
+// What's true of a plan whatever the files hold. It has a record for each entry, and a repair's
+// has at least one blot and keeps to the entries' pages.
+spec fn has_shape_for(plan: Plan, entries: [Entry], mode: Mode) -> Bool {
+  match plan {
+    :write(batch) => mode is :write and batch.size == entries.size
+    :repair(batch, damaged) => mode is :repair
+      and batch.size == entries.size
+      and 1 <= damaged.size <= 64
+      and (every record in batch { has_entry_for(record.entry.page, entries) })
+      and every page in damaged { has_entry_for(page, entries) }
+    :erase(_) => false
+  }
 }
 
+spec fn has_entry_for(page: Int, entries: [Entry]) -> Bool {
+  any entry in entries { entry.page == page }
+}
+
+// P2. Whether the plan is right for these entries, if the file `pages` holds these bytes.
 spec fn is_plan_for(plan: Plan, entries: [Entry], pages: [u8]) -> Bool {
-  rules.is_plan_for(plan.batch, entries, slots_of(entries, pages))
-    and rules.is_damage_in(plan.damaged, entries, slots_of(entries, pages))
+  slots = slots_of(entries, pages)
+  match plan {
+    :write(batch) => rules.is_plan_for(batch, entries, slots)
+    :repair(batch, damaged) =>
+      rules.is_plan_for(batch, entries, slots) and rules.is_damage_in(damaged, entries, slots)
+    :erase(_) => false
+  }
+}
+
+// Whether this offset in `pages` is that of a slot that the plan names.
+spec fn names_slot_at(plan: Plan, at: Int) -> Bool {
+  match plan {
+    :write(batch) => any record in batch { at == 43 * record.entry.page }
+    :repair(batch, damaged) => (any record in batch { at == 43 * record.entry.page })
+      or any page in damaged { at == 43 * page }
+    :erase(erasure) => at == 43 * erasure.page
+  }
+}
+
+// R9. A repair's blots come before it empties the stage.
+spec fn is_blot(bytes: [u8]) -> Bool {
+  io.File.resize never called and every byte in bytes { byte == '#' }
 }
 
 spec fn is_untouched() -> Bool {
@@ -60,6 +108,7 @@ spec fn are_truncations_synced() -> Bool {
   after io.File.resize(file, _) returned _ { is_synced(file) }
 }
 
+// Whether the file was the last to be truncated, to nothing, and has been synced since.
 spec fn is_emptied(file: io.File) -> Bool {
   are_truncations_synced()
     and last io.File.resize(emptied, size) returned _
@@ -79,94 +128,6 @@ spec fn is_synced(file: io.File) -> Bool {
   any io.File.sync(synced) returned _ { identical(synced, file) }
 }
 
-// R9. Each of a repair's first writes blots out the whole of the next damaged slot.
-spec fn is_next_blot(files: Files, damaged: [Page], file: io.File, at: Int, bytes: [u8]) -> Bool {
-  identical(file, files.pages)
-    and at == 43 * damaged[io.File.write_at.calls.size]
-    and bytes.size == 43
-    and every byte in bytes { byte == '#' }
-}
-
-// R6. After any blots, the first write puts the whole batch in the emptied stage. Once that's
-// synced, each of the others puts the batch's next record in its slot, so the stage is left alone
-// from then on.
-spec fn is_next_write(
-  files: Files,
-  batch: [Record],
-  blots: Int,
-  file: io.File,
-  at: Int,
-  bytes: [u8],
-) -> Bool {
-  next = io.File.write_at.calls.size - blots - 1
-  if next < 0 {
-    io.File.resize returned _
-      and identical(file, files.stage)
-      and at == 0
-      and bytes == layout.stage_bytes(batch)
-  } else {
-    io.File.sync returned _
-      and syncs_since(blots) > 1
-      and next < batch.size
-      and is_slot_write(files, batch[next], file, at, bytes)
-  }
-}
-
-// R12. The first write puts the erasure in the emptied stage. Once that's synced, the second and
-// last puts it in its slot.
-spec fn is_next_erase_write(
-  files: Files,
-  erasure: Erasure,
-  file: io.File,
-  at: Int,
-  bytes: [u8],
-) -> Bool {
-  if io.File.write_at never called {
-    io.File.resize returned _
-      and identical(file, files.stage)
-      and at == 0
-      and bytes == layout.erasure_stage_bytes(erasure)
-  } else {
-    is_staged(files.stage)
-      and io.File.write_at.calls.size == 1
-      and is_erasure_write(files, erasure, file, at, bytes)
-  }
-}
-
-// R6. `stage` is synced once it's emptied and once it's written, and `pages` after the last slot.
-spec fn is_next_sync(files: Files, batch_size: Int, blots: Int, file: io.File) -> Bool {
-  if syncs_since(blots) == 0 {
-    identical(file, files.stage)
-      and io.File.resize returned _
-      and io.File.write_at.calls.size == blots
-  } else if syncs_since(blots) == 1 {
-    identical(file, files.stage) and io.File.write_at.calls.size == blots + 1
-  } else {
-    identical(file, files.pages) and io.File.write_at.calls.size == blots + 1 + batch_size
-  }
-}
-
-// The count of syncs, leaving out that of the blots, if there are any.
-spec fn syncs_since(blots: Int) -> Int {
-  io.File.sync.calls.size - if blots > 0 { 1 } else { 0 }
-}
-
-// R3. Whether a write puts just this record in its own slot.
-spec fn is_slot_write(files: Files, record: Record, file: io.File, at: Int, bytes: [u8]) -> Bool {
-  identical(file, files.pages)
-    and at == 43 * record.entry.page
-    and bytes == layout.record_bytes(record)
-}
-
-// R11. Whether a write puts just this erasure in its own slot.
-spec fn is_erasure_write(
-  files: Files,
-  erasure: Erasure,
-  file: io.File,
-  at: Int,
-  bytes: [u8],
-) -> Bool {
-  identical(file, files.pages)
-    and at == 43 * erasure.page
-    and bytes == layout.erasure_bytes(erasure)
+spec fn is_last_synced(file: io.File) -> Bool {
+  last io.File.sync(synced) returned _ and identical(synced, file)
 }
