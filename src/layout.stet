@@ -117,7 +117,8 @@ pub fn encode_erasure_stage(erasure: Erasure) -> List<u8> {
   with_end_line(encode_erasure(erasure))
 }
 
-fn with_end_line(lines: [u8]) -> List<u8> { concat([lines, "END ", checksum(lines), "\n"]) }
+// The stage that holds these records, or this erasure.
+pub fn with_end_line(lines: [u8]) -> List<u8> { concat([lines, "END ", checksum(lines), "\n"]) }
 
 fn decode_batch(bytes: [u8]) -> Batch? {
   claim every batch: Batch { (result == batch) == (bytes == stage_bytes(batch)) }

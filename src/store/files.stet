@@ -17,6 +17,18 @@ fn SlotWrite.of_record(record: Record) -> SlotWrite {
   SlotWrite { page: record.page(), bytes: layout.encode_record(record) }
 }
 
+fn SlotWrite.of_batch(batch: [Record]) -> List<SlotWrite> {
+  claim result.size == batch.size
+  claim every at, write in result {
+    write.page == batch[at].entry.page and write.bytes == layout.record_bytes(batch[at])
+  }
+
+  claim result.flat_map(write => write.bytes)
+    == batch.flat_map(record => layout.record_bytes(record))
+
+  batch.map(record => SlotWrite.of_record(record))
+}
+
 fn SlotWrite.of_erasure(erasure: Erasure) -> SlotWrite {
   SlotWrite { page: erasure.page, bytes: layout.encode_erasure(erasure) }
 }
@@ -70,12 +82,12 @@ fn Files.carry_out(self, plan: Plan, max_bytes: Size = system.no_limit) {
 
   var budget = Budget { bytes_left: max_bytes }
   match plan {
-    :write(batch) => @store_batch(batch, edit budget)
+    :write(batch) => @stage_and_write(SlotWrite.of_batch(batch), edit budget)
     :repair(batch, damaged) => {
       @blot_out(damaged, edit budget)
-      @store_batch(batch, edit budget)
+      @stage_and_write(SlotWrite.of_batch(batch), edit budget)
     }
-    :erase(erasure) => @store_erasure(erasure, edit budget)
+    :erase(erasure) => @stage_and_write([SlotWrite.of_erasure(erasure)], edit budget)
   }
 }
 
@@ -86,20 +98,12 @@ fn Files.blot_out(self, damaged: [Page], edit budget: Budget) {
   @write_slots(damaged.map(page => SlotWrite { page, bytes: layout.blot }), edit budget)
 }
 
-fn Files.store_batch(self, batch: Batch, edit budget: Budget) {
-  records = batch.map(record => SlotWrite.of_record(record))
-  @stage_and_write(layout.encode_stage(batch), records, edit budget)
-}
-
-fn Files.store_erasure(self, erasure: Erasure, edit budget: Budget) {
-  staged = layout.encode_erasure_stage(erasure)
-  @stage_and_write(staged, [SlotWrite.of_erasure(erasure)], edit budget)
-}
-
 // R6, for a batch or an erasure: no slot is touched until the whole change is safe in the stage.
-fn Files.stage_and_write(self, staged: [u8], writes: [SlotWrite], edit budget: Budget) {
+fn Files.stage_and_write(self, writes: [SlotWrite], edit budget: Budget) {
   claim if succeeds { are_writes_synced() and are_truncations_synced() }
 
+  // R4: the stage holds the same lines as the slots will.
+  staged = layout.with_end_line(writes.flat_map(write => write.bytes))
   @replace_stage(budget.spend(staged))
   @write_slots(writes, edit budget)
 }
