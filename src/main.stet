@@ -71,7 +71,7 @@ fn print_now(line: Str) {
 
 type Reply =
   | ok
-  | written(count: Size)
+  | done(count: Size)  // A write, a repair or an erase was done, and changed this many pages.
   | found(Slot)
   | listed(List<Listed>)
   | checked(Health)
@@ -122,16 +122,16 @@ fn perform(edit cues: Store, command: Command) -> Reply {
   match command {
     :write(entries) => {
       cues.write(entries)
-      :written(entries.size)
+      :done(entries.size)
     }
     :get(page) => :found(cues.get(page))
     :list(first, last) => :listed(cues.list(first, last))
     :check => :checked(cues.check())
     :repair(entries) => {
       cues.repair(entries)
-      :written(entries.size)
+      :done(entries.size)
     }
-    :erase(page) => :written(if cues.erase(page) { 1 } else { 0 })
+    :erase(page) => :done(if cues.erase(page) { 1 } else { 0 })
     :cut(max_bytes, entries, mode) => {
       cues.cut(entries, max_bytes, mode)
       :cut
@@ -154,7 +154,7 @@ fn perform(edit cues: Store, command: Command) -> Reply {
 fn Reply.text(self) -> Text {
   match self {
     :ok => "ok"
-    :written(count) => "ok {count}"
+    :done(count) => "ok {count}"
     :found(:empty) => "empty"
     :found(:damaged) => "damaged"
     :found(:valid(record)) => "v{record.version} {record.entry}"
@@ -187,18 +187,17 @@ table stage_word(stage: Stage) -> Str {
 spec fn is_reply_to(command: Command, reply: Reply) -> Bool {
   match command {
     :write(entries) =>
-      reply == :written(entries.size) and last Store.write(_, given) returned _ and given == entries
+      reply == :done(entries.size) and last Store.write(_, given) returned _ and given == entries
     :get(page) => last Store.get(_, given) returned slot and given == page and reply == :found(slot)
     :list(first, last_page) => last Store.list(_, from, to) returned listed
       and (from, to) == (first, last_page)
       and reply == :listed(listed)
     :check => last Store.check returned health and reply == :checked(health)
-    :repair(entries) => reply == :written(entries.size)
-      and last Store.repair(_, given) returned _
-      and given == entries
+    :repair(entries) =>
+      reply == :done(entries.size) and last Store.repair(_, given) returned _ and given == entries
     :erase(page) => last Store.erase(_, given) returned had_cue
       and given == page
-      and reply == :written(if had_cue { 1 } else { 0 })
+      and reply == :done(if had_cue { 1 } else { 0 })
     :cut(_, _, _) => reply is :cut
     :flip(_) | :hold | :rewind => reply is :ok
   }

@@ -55,15 +55,16 @@ pub fn is_in_range(entries: [Entry]) -> Bool {
   1 <= entries.size <= max_batch_size and entries.all(entry => entry.is_in_range())
 }
 
-// Returns the records to store. `slots[at]` is the slot of `entries[at]`'s page.
-pub fn plan(entries: [Entry], slots: [RawSlot], mode: Mode) -> Batch {
+// The batch planner. It returns the records to store, or refuses the entries.
+// `slots[at]` is the slot of `entries[at]`'s page.
+pub fn batch_for(entries: [Entry], slots: [RawSlot], mode: Mode) -> Batch {
   require slots.size == entries.size
 
   // P2.
   claim if first_refusal(entries, slots, mode) is some(refusal) {
     fails refusal
   } else {
-    succeeds and is_plan_for(result, entries, slots)
+    succeeds and is_batch_for(result, entries, slots)
   }
 
   // The harm: nothing is stored that wasn't asked for, and if the write is cut short, recovery
@@ -136,7 +137,7 @@ pub spec fn first_refusal(entries: [Entry], slots: [RawSlot], mode: Mode) -> Ref
 }
 
 // Each entry has one record, with the version after its slot's, and the pages rise.
-pub spec fn is_plan_for(records: [Record], entries: [Entry], slots: [RawSlot]) -> Bool {
+pub spec fn is_batch_for(records: [Record], entries: [Entry], slots: [RawSlot]) -> Bool {
   records.size == entries.size == slots.size
     and (every at, entry in entries {
       any record in records {

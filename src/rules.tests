@@ -20,15 +20,15 @@ test "recovery copies an erasure over its own cue, and over nothing that came la
 }
 
 test "an erased page's version carries on, up to the limit" {
-  expect plan([light(0)], [erased_at(4)], :write) == [light_record(0, 5)]
-  expect plan([light(0), light(1)], [erased_at(4), :damaged], :repair)
+  expect batch_for([light(0)], [erased_at(4)], :write) == [light_record(0, 5)]
+  expect batch_for([light(0), light(1)], [erased_at(4), :damaged], :repair)
     == [light_record(0, 5), light_record(1, 1)]
-  expect plan([light(0)], [erased_at(4)], :repair) fails :intact
-  expect plan([light(0)], [erased_at(999_999_999)], :write) fails :full
+  expect batch_for([light(0)], [erased_at(4)], :repair) fails :intact
+  expect batch_for([light(0)], [erased_at(999_999_999)], :write) fails :full
 }
 
-test "a plan is in page order, and each record follows its own slot's version" {
-  expect plan(
+test "a batch is in page order, and each record follows its own slot's version" {
+  expect batch_for(
     [light(9), light(2), light(5)],
     [at_version(4), :empty, at_version(999_999_998)],
     :write,
@@ -36,25 +36,33 @@ test "a plan is in page order, and each record follows its own slot's version" {
 }
 
 test "a repair starts a damaged page again at 1, and no other" {
-  expect plan([light(9), light(2), light(5)], [:damaged, at_version(4), :empty], :repair)
+  expect batch_for([light(9), light(2), light(5)], [:damaged, at_version(4), :empty], :repair)
     == [light_record(2, 5), light_record(5, 1), light_record(9, 1)]
 }
 
 test "the earliest failure wins, wherever it is in the batch" {
   slots: List<RawSlot> = [at_version(999_999_999), :damaged, :empty, :empty]
-  expect plan([light(0), light(1), light(1), light(2, 256)], slots, each(Mode.all)) fails :range
-  expect plan([light(0), light(1), light(2), light(1)], slots, each(Mode.all)) fails :duplicate
-  expect plan([light(0), light(1)], slots[..2], :write) fails :damaged
-  expect plan([light(0), light(1)], slots[..2], :repair) fails :full
-  expect plan([light(0)], slots[..1], :write) fails :full
-  expect plan([light(0)], slots[..1], :repair) fails :intact
+  expect batch_for(
+    [light(0), light(1), light(1), light(2, 256)],
+    slots,
+    each(Mode.all),
+  ) fails :range
+  expect batch_for([light(0), light(1), light(2), light(1)], slots, each(Mode.all)) fails :duplicate
+  expect batch_for([light(0), light(1)], slots[..2], :write) fails :damaged
+  expect batch_for([light(0), light(1)], slots[..2], :repair) fails :full
+  expect batch_for([light(0)], slots[..1], :write) fails :full
+  expect batch_for([light(0)], slots[..1], :repair) fails :intact
 }
 
-fn plan_new_pages(count: Size) -> Batch {
-  plan(List.filled_by(count, at => light(9999 - at)), List.filled(count, RawSlot.empty), :write)
+fn batch_of_new_pages(count: Size) -> Batch {
+  batch_for(
+    List.filled_by(count, at => light(9999 - at)),
+    List.filled(count, RawSlot.empty),
+    :write,
+  )
 }
 
 test "a batch has 1 to 64 entries" {
-  expect plan_new_pages(each(0, 65)) fails :range
-  expect plan_new_pages(1).size == 1 and plan_new_pages(64).size == 64
+  expect batch_of_new_pages(each(0, 65)) fails :range
+  expect batch_of_new_pages(1).size == 1 and batch_of_new_pages(64).size == 64
 }

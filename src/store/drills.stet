@@ -46,6 +46,6 @@ pub fn Store.rewind(edit self) {
   claim before io.File.write_at(file, _, _) { is_stage(old self, file) }
   claim if succeeds { are_writes_synced() and are_truncations_synced() }
 
-  held = @held
+  held = @held  // `change` edits the store, so its closure can't read the store's fields.
   @change(files => files.replace_stage(held))
 }

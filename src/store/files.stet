@@ -151,7 +151,7 @@ fn Files.plan(self, entries: [Entry], mode: Mode) -> Plan {
     if io.holds(@pages.name, pages) { slots == slots_of(entries, pages) }
   }
 
-  batch = rules.plan(entries, slots, mode)
+  batch = rules.batch_for(entries, slots, mode)
   match mode {
     :write => :write(batch)
     :repair => :repair(batch, rules.damaged_pages(entries, slots))

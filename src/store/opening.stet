@@ -55,11 +55,15 @@ pub fn open(folder: Path) -> (Store, Recovery) {
   (Store { files }, recovery)
 }
 
-// Creates the folder if it's missing, and syncs its name if the folders above allow that. A failure
-// doesn't say whether it came from a sync, so it tries once more before it does without them.
+// Creates the folder if it's missing, and syncs its name if the folders above allow that.
 fn make_folder(path: Path) {
   io.make_folders(path) catch _ {
-    io.make_folders(path) catch _ { io.make_folders(path, durable: false) }
+    // A failure doesn't say whether it will last. If it was a passing one, this try still syncs the
+    // name. Going straight to the next would let a power cut take the folder and its cues.
+    io.make_folders(path) catch _ {
+      // The folders above can't be synced, it seems, and that mustn't stop this one from opening.
+      io.make_folders(path, durable: false)
+    }
   }
 }
 
@@ -95,7 +99,7 @@ fn open_file(path: Path) -> io.File {
 // It asks the port itself, as each of `io`'s syncs succeeds on a disk that can't sync folders.
 fn sync_folder(path: Path) {
   folder = io.open(path)
-  outcome = Disk.sync(folder.handle, true)
+  outcome = Disk.sync(folder.handle, whole: true)  // This is fsync, where false is fdatasync.
   folder.close()  // Dropping it after a failed sync would log a line.
   if outcome is :failed(reason) { fail io.error(path, reason) }
 }

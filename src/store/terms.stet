@@ -67,9 +67,9 @@ spec fn has_entry_for(page: Int, entries: [Entry]) -> Bool {
 spec fn is_plan_for(plan: Plan, entries: [Entry], pages: [u8]) -> Bool {
   slots = slots_of(entries, pages)
   match plan {
-    :write(batch) => rules.is_plan_for(batch, entries, slots)
+    :write(batch) => rules.is_batch_for(batch, entries, slots)
     :repair(batch, damaged) =>
-      rules.is_plan_for(batch, entries, slots) and rules.is_damage_in(damaged, entries, slots)
+      rules.is_batch_for(batch, entries, slots) and rules.is_damage_in(damaged, entries, slots)
     :erase(_) => false
   }
 }
