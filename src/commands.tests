@@ -1,4 +1,4 @@
-import ./samples { light }
+import ./test_helpers/samples { light }
 
 expect parse("get 007") == :get(7)
 expect parse("  get   9999 ") == :get(9999)

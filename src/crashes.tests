@@ -2,8 +2,9 @@
 import io
 import system { FakeDisk }
 import ./cue { Entry, Slot }
-import ./samples { light, light_record }
 import ./store { Store }
+import ./test_helpers/data_folder { open_store, read_folder }
+import ./test_helpers/samples { light, light_record }
 
 with Fs, Disk, FileInfo, FileControl = FakeDisk.new()
 
@@ -17,8 +18,6 @@ const old_level = 10
 const new_level = 20
 
 fn lights(pages: [Int], level: Int) -> List<Entry> { pages.map(page => light(page, level)) }
-
-fn open_store() -> Store { store.open("d").0 }
 
 fn store_with_old_scene() -> Store {
   var cues = open_store()
@@ -300,14 +299,12 @@ test "without a power cycle, a failed sync can leave a stale stage, to be copied
 
 type Drill = cut_in_stage | cut_in_slot | cut_in_blot | flip | rewind
 
-fn files() -> (List<u8>, List<u8>) { (io.read("d/pages"), io.read("d/stage")) }
-
 test "what a drill writes outlasts a power cut" {
   var cues = store_with_old_scene()
   cues.hold()
   cues.write([light(bystander)])
   cues.flip(2)
-  found = files()
+  found = read_folder()
   match each(Drill.all) {
     :cut_in_stage => cues.cut([light(1)], 30)
     :cut_in_slot => cues.cut([light(1)], 56 + 30)
@@ -316,8 +313,8 @@ test "what a drill writes outlasts a power cut" {
     :rewind => cues.rewind()
   }
 
-  written = files()
+  written = read_folder()
   expect written != found
   Disk.restart(each(0..8))
-  expect files() == written
+  expect read_folder() == written
 }

@@ -4,8 +4,9 @@ import system { FakeDisk }
 import ./crashes { FailedSync, disk_after_killed_open, meets_failed_sync }
 import ./cue { Erasure }
 import ./layout
-import ./samples { light, light_record }
 import ./store { Listed, Store }
+import ./test_helpers/data_folder { open_store, put_in_slot }
+import ./test_helpers/samples { light, light_record }
 
 with Fs, Disk, FileInfo, FileControl = FakeDisk.new()
 
@@ -16,8 +17,6 @@ const dropped_cue = Listed { page: dropped, slot: :valid(light_record(dropped, 2
 // These share sectors with it.
 const valid_bystander = Listed { page: 94, slot: :valid(light_record(94)) }
 const damaged_bystander = Listed { page: 96, slot: :damaged }
-
-fn open_store() -> Store { store.open("d").0 }
 
 // The stage is left with a copy of the cue, or else with the valid bystander.
 fn store_with_cue() -> Store {
@@ -57,7 +56,7 @@ test "an erase torn at any byte is there exactly if its stage was whole" {
   max_bytes = each(0..=56 + 43)
   Fs.write_file("d/stage", layout.encode_erasure_stage(erasure).first_items(max_bytes))
   in_slot = layout.encode_erasure(erasure)
-  io.open_to_write("d/pages").write_at(43 * dropped, in_slot.first_items(max(max_bytes - 56, 0)))
+  put_in_slot(dropped, in_slot.first_items(max(max_bytes - 56, 0)))
   expect is_erased_after_recovery() == (max_bytes >= 56)
 }
 

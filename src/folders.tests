@@ -2,12 +2,11 @@
 import file_details
 import io
 import system { FakeDisk }
-import ./samples { light, light_record }
-import ./store { Store }
+import ./store
+import ./test_helpers/data_folder { open_store }
+import ./test_helpers/samples { light, light_record }
 
 with Fs, Disk, FileInfo, FileControl = FakeDisk.new()
-
-fn open_store() -> Store { store.open("d").0 }
 
 test "a folder that can't be synced isn't opened, whether it's new or old" {
   if each(false, true) { open_store().write([light(1)]) }

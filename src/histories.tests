@@ -3,8 +3,9 @@ import io
 import system { FakeDisk }
 import ./crashes { changes_to_stage }
 import ./cue { Entry, Page }
-import ./samples { light }
 import ./store { Listed, Store }
+import ./test_helpers/data_folder { Folder, open_store, read_folder }
+import ./test_helpers/samples { light }
 
 with Fs, Disk, FileInfo, FileControl = FakeDisk.new()
 
@@ -12,8 +13,6 @@ with Fs, Disk, FileInfo, FileControl = FakeDisk.new()
 const first_scene: List<Entry> = List.filled_by(13, page => light(page, 10))
 const abandoned_scene: List<Entry> = List.filled_by(14, page => light(page, 20))
 const last_scene: List<Entry> = List.filled_by(12, page => light(page, 20)) + [light(12, 30)]
-
-fn open_store() -> Store { store.open("d").0 }
 
 fn entries_after_recovery() -> List<Entry> {
   open_store().list(0, 20).map(item => {
@@ -48,12 +47,6 @@ fn send(edit cues: Store, change: Change) {
     :repair(entries) => cues.repair(entries)
     :erase(page) => _ = cues.erase(page)
   }
-}
-
-type Folder { pages: List<u8>, stage: List<u8> }
-
-fn read_folder() -> Folder {
-  Folder { pages: io.read("d/pages"), stage: io.read("d/stage") }
 }
 
 fn disk_with(folder: Folder) -> FakeDisk {

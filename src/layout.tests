@@ -1,4 +1,4 @@
-import ./samples { light_record }
+import ./test_helpers/samples { light_record }
 
 // The checksums in these lines come from zlib.
 const house_light_line = "0007 000000001 L 012 00255 003000 04BE90DB\n"

@@ -2,8 +2,8 @@
 import file_details
 import io
 import system { FakeDisk }
-import ./samples { light, light_record }
 import ./store
+import ./test_helpers/samples { light, light_record }
 
 with Fs, Disk, FileInfo, FileControl = FakeDisk.new()
 

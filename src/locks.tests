@@ -3,12 +3,11 @@ import file_details
 import io
 import system { FakeDisk }
 import tasks
-import ./samples { light, light_record }
-import ./store { Busy, Store }
+import ./store { Busy }
+import ./test_helpers/data_folder { open_store }
+import ./test_helpers/samples { light, light_record }
 
 with Fs, Disk, FileInfo, FileControl = FakeDisk.new()
-
-fn open_store() -> Store { store.open("d").0 }
 
 test "a folder can't be opened twice, until the first store's change stops partway" {
   var first = open_store()

@@ -6,7 +6,7 @@ import server/scenarios {
 }
 import ./cue { Record }
 import ./layout
-import ./samples { light_record }
+import ./test_helpers/samples { light_record }
 
 fn with_driver(scene: fn()) { scenarios.run(main, autostart: false, scene) }
 

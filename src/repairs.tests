@@ -4,8 +4,9 @@ import system { FakeDisk }
 import ./crashes { FailedSync, disk_after_killed_open, meets_failed_sync }
 import ./cue { Entry }
 import ./layout
-import ./samples { light, light_record }
 import ./store { Listed, Store }
+import ./test_helpers/data_folder { open_store }
+import ./test_helpers/samples { light, light_record }
 
 with Fs, Disk, FileInfo, FileControl = FakeDisk.new()
 
@@ -35,8 +36,6 @@ fn damaged_scene() -> List<Listed> {
 fn new_scene() -> List<Listed> {
   scene([valid(0, 3, 20), valid(11, 1, 20), valid(95, 1, 20), valid(200, 1, 20)])
 }
-
-fn open_store() -> Store { store.open("d").0 }
 
 // The old and new records share their first and last bytes, so either end of a torn record could
 // undo the damage there.

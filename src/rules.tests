@@ -1,5 +1,5 @@
 import ./cue { Erasure }
-import ./samples { light, light_record }
+import ./test_helpers/samples { light, light_record }
 
 fn at_version(version: Version) -> RawSlot { :valid(light_record(0, version)) }
 fn erased_at(version: Version) -> RawSlot { :erased(Erasure { page: 0, version }) }

@@ -1,18 +1,10 @@
 import system { FakeDisk }
-import ./samples { light, light_record }
+import ./test_helpers/data_folder { open_store, put_in_slot, read_folder }
+import ./test_helpers/samples { light, light_record }
 
 with Fs, Disk, FileInfo, FileControl = FakeDisk.new()
 
-fn open_store() -> Store {
-  (store, _) = open("d")
-  store
-}
-
 fn reopen() -> Recovery { open("d").1 }
-
-fn file(name: Str) -> List<u8> { io.read("d/{name}") }
-
-fn put_in_slot(page: Page, bytes: [u8]) { io.open_to_write("d/pages").write_at(43 * page, bytes) }
 
 test "a new folder has two empty files" {
   expect open("a/b").1 == Recovery { stage: :empty, restored: 0 }
@@ -25,8 +17,8 @@ test "a write fills its slots, and leaves its batch in the stage" {
   store.write([light(2, 20), light(0, 10)])
   (first, second) = (light_record(0, 1, 10), light_record(2, 1, 20))
   gap = List.filled(43, u8(0))
-  expect file("pages") == layout.encode_record(first) + gap + layout.encode_record(second)
-  expect file("stage") == layout.encode_stage([first, second])
+  expect read_folder().pages == layout.encode_record(first) + gap + layout.encode_record(second)
+  expect read_folder().stage == layout.encode_stage([first, second])
   expect store.get(2) == :valid(second) and store.get(1) == :empty and store.get(9999) == :empty
 }
 
@@ -35,7 +27,7 @@ test "writing the same cue again raises its version, and replaces a longer stage
   store.write([light(1), light(2)])
   store.write([light(1)])
   expect store.get(1) == :valid(light_record(1, 2))
-  expect file("stage") == layout.encode_stage([light_record(1, 2)])
+  expect read_folder().stage == layout.encode_stage([light_record(1, 2)])
 }
 
 test "a refused batch changes nothing, and the other pages stay usable" {
@@ -125,7 +117,7 @@ test "recovery copies over empty, damaged and older slots, once, and leaves the 
   }
 
   expect store.get(5) == :damaged
-  expect file("stage") == layout.encode_stage(batch)
+  expect read_folder().stage == layout.encode_stage(batch)
   _ = take store
   expect reopen().restored == 0
 }
@@ -140,7 +132,7 @@ test "recovery finishes a staged erasure, once, unless the page has been written
   expect recovery
     == Recovery { stage: :erasure(erasure), restored: if version < 3 { 1 } else { 0 } }
   expect store.get(1) == if version < 3 { :empty } else { :valid(light_record(1, 3)) }
-  expect file("stage") == layout.encode_erasure_stage(erasure)
+  expect read_folder().stage == layout.encode_erasure_stage(erasure)
   _ = take store
   expect reopen().restored == 0
 }
@@ -149,7 +141,7 @@ test "the largest stage is ok, and with one more byte it's bad and nothing is co
   bytes = layout.encode_stage(List.filled_by(64, page => light_record(page)))
   Fs.write_file("d/stage", concat([bytes, "\n"]))
   expect reopen() == Recovery { stage: :bad, restored: 0 }
-  expect file("pages").is_empty() and file("stage").size == bytes.size + 1
+  expect read_folder().pages.is_empty() and read_folder().stage.size == bytes.size + 1
 
   Fs.write_file("d/stage", bytes)
   expect reopen().restored == 64
@@ -176,12 +168,12 @@ test "a repair starts a damaged page again, even if the stage has a copy, and ch
   var store = open_store()
   for _ in 0..3 { store.write([light(0), light(1), light(3)]) }
   for page in [1, 3] { store.flip(page) }
-  unnamed = copy file("pages")[43 * 3..]
+  unnamed = copy read_folder().pages[43 * 3..]
 
   store.repair([light(2, 9), light(1, 9), light(0, 9)])
   batch: Batch = [light_record(0, 4, 9), light_record(1, 1, 9), light_record(2, 1, 9)]
-  expect file("stage") == layout.encode_stage(batch)
-  expect file("pages") == batch.flat_map(record => layout.encode_record(record)) + unnamed
+  expect read_folder().stage == layout.encode_stage(batch)
+  expect read_folder().pages == batch.flat_map(record => layout.encode_record(record)) + unnamed
 
   store.write([light(1)])
   expect store.get(1) == :valid(light_record(1, 2)) and store.get(3) == :damaged
@@ -206,12 +198,12 @@ test "after a repair fails partway, the store does nothing until it's opened aga
 test "an erase puts an erasure in the stage and in its slot, and changes no other" {
   var store = store_with_odd_slots(215)
   store.write([light(0)])
-  others = copy file("pages")[43..]
+  others = copy read_folder().pages[43..]
 
   expect store.erase(0)
   erasure = Erasure { page: 0, version: 2 }
-  expect file("stage") == layout.encode_erasure_stage(erasure)
-  expect file("pages") == layout.encode_erasure(erasure) + others
+  expect read_folder().stage == layout.encode_erasure_stage(erasure)
+  expect read_folder().pages == layout.encode_erasure(erasure) + others
   expect store.get(0) == :empty
 }
 
@@ -246,8 +238,8 @@ test "a cut writes just the first bytes of the stage and then of the slots" {
   max_bytes = each(0..190)
   var store = open_store()
   store.cut([light(1), light(0)], max_bytes)
-  expect file("stage") + file("pages") == whole.first_items(max_bytes)
-  expect file("stage").size == min(max_bytes, 99)
+  expect read_folder().stage + read_folder().pages == whole.first_items(max_bytes)
+  expect read_folder().stage.size == min(max_bytes, 99)
   expect store.get(0) fails NeedsRecovery { .. }
 }
 
@@ -262,21 +254,21 @@ test "a cut of a repair writes just the first bytes of the blots, the stage and 
 
   blotted = "#".repeat(min(max_bytes, 86)).pad_end(86, '?')
   written = records.first_items(max(max_bytes - 86 - 99, 0))
-  expect file("stage") == layout.encode_stage(batch).first_items(max(max_bytes - 86, 0))
-  expect file("pages") == concat([written, blotted.bytes[written.size..]])
+  expect read_folder().stage == layout.encode_stage(batch).first_items(max(max_bytes - 86, 0))
+  expect read_folder().pages == concat([written, blotted.bytes[written.size..]])
   expect store.check() fails NeedsRecovery { .. }
 }
 
 test "a cut doesn't extend the file for a slot that it never reaches" {
   var store = open_store()
   store.cut([light(0), light(9)], 99 + 43)
-  expect file("pages").size == 43
+  expect read_folder().pages.size == 43
 }
 
 test "a flip extends the file only to the slot's first byte, and a second one undoes it" {
   var store = open_store()
   store.flip(2)
-  expect file("pages") == List.filled(86, u8(0)) + [0xff] and store.get(2) == :damaged
+  expect read_folder().pages == List.filled(86, u8(0)) + [0xff] and store.get(2) == :damaged
   store.flip(2)
   expect store.get(2) == :empty
 }
@@ -289,12 +281,12 @@ test "rewind puts back what was held, however long, and empties the stage if not
   for _ in 0..2 {
     store.write([light(1)])
     store.rewind()
-    expect file("stage") == junk.bytes
+    expect read_folder().stage == junk.bytes
   }
 
   _ = take store
   open_store().rewind()
-  expect file("stage").is_empty()
+  expect read_folder().stage.is_empty()
 }
 
 test "a rewind after a cut is refused, so reopening finishes the scene" {

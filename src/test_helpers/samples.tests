@@ -1,5 +1,5 @@
 // Cues that several modules' tests use.
-import ./cue { Entry, Record, Version }
+import ../cue { Entry, Record, Version }
 
 pub fn light(page: Int, level: Int = 0) -> Entry {
   Entry { page, kind: :light, target: 1, value: level, fade: 0 }
