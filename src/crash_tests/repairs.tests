@@ -1,12 +1,15 @@
 // P5: whenever a repair is stopped, its batch is there wholly or not at all.
 import io
 import system { FakeDisk }
-import ./crashes { FailedSync, disk_after_killed_open, meets_failed_sync }
-import ./cue { Entry }
-import ./layout
-import ./store { Listed, Store }
-import ./test_helpers/data_folder { open_store }
-import ./test_helpers/samples { light, light_record }
+import ../cue { Entry }
+import ../layout
+import ../store { Listed, Store }
+import ../test_helpers/data_folder { open_store }
+import ../test_helpers/faults {
+  FailedSync, disk_after_kill, disk_after_killed_open, meets_failed_sync,
+}
+import ../test_helpers/samples { light, light_record }
+import ../test_helpers/step_counts { StepCounts }
 
 with Fs, Disk, FileInfo, FileControl = FakeDisk.new()
 
@@ -72,16 +75,14 @@ fn has_batch_after_recovery(junk_pages: [Int] = []) -> Bool {
   listed == new_scene()
 }
 
-// The batch takes 2 blots of 43 bytes, a stage of 185 and 4 slots.
-const bytes_to_stage = 271
-const bytes_in_repair = 443
+const steps = StepCounts { blots: 2, slots: batch.size }
 
 test "a repair torn at any byte is there exactly if its stage was whole, and can be sent again" {
-  max_bytes = each(0..=bytes_in_repair)
+  max_bytes = each(0..=steps.bytes())
   var cues = store_with_damage(each(Damage.all), is_staged: each(false, true))
   cues.cut(batch, max_bytes, :repair)
   has_batch = has_batch_after_recovery()
-  expect has_batch == (max_bytes >= bytes_to_stage)
+  expect has_batch == (max_bytes >= steps.bytes_to_stage())
 
   if not has_batch {
     open_store().repair(batch)
@@ -96,10 +97,12 @@ test "whichever byte is damaged, a torn repair never brings the old record back 
   if at < 43 { damaged[at] = 0 } else { damaged = [1] }  // Or it's one byte away from empty.
   Fs.write_file("d/pages", damaged)
 
-  max_bytes = each(0..=43 + 56 + 43)
+  one_repair = StepCounts { blots: 1, slots: 1 }
+  max_bytes = each(0..=one_repair.bytes())
   var cues = open_store()
   cues.cut([light(0)], max_bytes, :repair)
-  expect open_store().get(0) == if max_bytes < 43 + 56 { :damaged } else { :valid(light_record(0)) }
+  expect open_store().get(0)
+    == if max_bytes < one_repair.bytes_to_stage() { :damaged } else { :valid(light_record(0)) }
 }
 
 // Tries the batch, and returns whether it was acknowledged.
@@ -108,63 +111,54 @@ fn repair_batch(edit cues: Store) -> Bool {
   true
 }
 
-// A repair makes 12 changes: 2 blots, a sync, a truncation, a sync, the stage, a sync, 4 slots and
-// a sync. A recovery makes fewer than 13.
-const changes_to_blot = 3
-const changes_to_stage = 6
-const changes_in_repair = 12
-const changes_in_recovery = 13
-
 test "the power fails at any point in a repair" {
   var cues = store_with_damage(each(Damage.all))
-  changes = each(0..=changes_in_repair)
+  changes = each(0..=steps.changes())
   Disk.power_loss_after = changes
   was_acknowledged = repair_batch(edit cues)
-  expect was_acknowledged == (changes == changes_in_repair)
+  expect was_acknowledged == (changes == steps.changes())
 
   Disk.restart(each(0..40))
   has_batch = has_batch_after_recovery()
-  if changes < changes_to_stage { expect not has_batch }
-  if changes > changes_to_stage { expect has_batch }
+  if changes < steps.changes_to_stage() { expect not has_batch }
+  if changes > steps.changes_to_stage() { expect has_batch }
 }
 
 // Returns the disk as a kill would leave it: what was written is readable, but may not be durable.
 fn disk_after_killed_repair(changes: Int, is_staged: Bool = false) -> FakeDisk {
   var cues = store_with_damage(each(Damage.all), is_staged)
-  Disk.snapshot_at = changes
-  expect repair_batch(edit cues)
-  Disk.at_snapshot()
+  disk_after_kill(changes, () => cues.repair(batch))
 }
 
 test "a repair is killed at any point, and then the power fails at any point in recovery" {
-  with Fs, Disk, FileInfo, FileControl = disk_after_killed_repair(each(0..changes_in_repair)) {
-    changes = each(0..=changes_in_recovery)
+  with Fs, Disk, FileInfo, FileControl = disk_after_killed_repair(each(0..steps.changes())) {
+    changes = each(0..=steps.beyond_open())
     Disk.power_loss_after = changes
-    _ = store.open("d") catch io.Error(_) { expect changes < changes_in_recovery }
+    _ = store.open("d") catch io.Error(_) { expect changes < steps.beyond_open() }
     Disk.restart(each(0..8))
     _ = has_batch_after_recovery()
   }
 }
 
 test "a repair is killed at any point, and then so is recovery, and the next one finishes it" {
-  changes = each(0..changes_in_repair)
+  changes = each(0..steps.changes())
   with Fs, Disk, FileInfo, FileControl = disk_after_killed_repair(changes) {
-    disk = disk_after_killed_open(each(0..changes_in_recovery)) else return
+    disk = disk_after_killed_open(each(0..steps.beyond_open())) else return
     with Fs, Disk, FileInfo, FileControl = take disk {
-      expect has_batch_after_recovery() == (changes >= changes_to_stage)
+      expect has_batch_after_recovery() == (changes >= steps.changes_to_stage())
       Disk.restart(0)
-      expect has_batch_after_recovery() == (changes >= changes_to_stage)
+      expect has_batch_after_recovery() == (changes >= steps.changes_to_stage())
     }
   }
 }
 
 test "a repair that's killed before it empties the stage leaves recovery its copy of the old cues" {
-  changes = each(0..changes_in_repair)
+  changes = each(0..steps.changes())
   with Fs, Disk, FileInfo, FileControl = disk_after_killed_repair(changes, is_staged: true) {
     expect scene_after_recovery()
-      == if changes <= changes_to_blot {
+      == if changes <= steps.changes_to_blot() {
         old_scene()
-      } else if changes < changes_to_stage {
+      } else if changes < steps.changes_to_stage() {
         damaged_scene()
       } else {
         new_scene()
@@ -174,31 +168,32 @@ test "a repair that's killed before it empties the stage leaves recovery its cop
 
 test "a power cut in a repair never mixes its batch with the old cues that the stage held" {
   var cues = store_with_damage(each(Damage.all), is_staged: true)
-  changes = each(0..=changes_in_repair)
+  changes = each(0..=steps.changes())
   Disk.power_loss_after = changes
   _ = repair_batch(edit cues)
   Disk.restart(each(0..20))
   listed = scene_after_recovery()
   expect [old_scene(), damaged_scene(), new_scene()].has(listed)
-  if changes > changes_to_stage { expect listed == new_scene() }
+  if changes > steps.changes_to_stage() { expect listed == new_scene() }
 }
-
-// A repair syncs `pages`, `stage` twice and `pages` again.
-const syncs_in_repair = 4
 
 test "any sync fails in a repair, and after a power cycle it's whole or can be sent again" {
   var cues = store_with_damage(each(Damage.all))
-  syncs = each(0..=syncs_in_repair)
+  syncs = each(0..=steps.syncs())
   kind = each(FailedSync.all)
-  expect meets_failed_sync(syncs, kind, () => cues.repair(batch)) == (syncs < syncs_in_repair)
+  expect meets_failed_sync(syncs, kind, () => cues.repair(batch)) == (syncs < steps.syncs())
 
   // As in a write, this kind of disk may show the old stage's bytes at the start of the block that
   // `pages` has just gained for page 200.
-  junk_pages: List<Int> = if kind is :shows_freed_blocks and syncs == 3 { [190, 191] } else { [] }
+  junk_pages: List<Int> = if kind is :shows_freed_blocks and syncs == steps.syncs_to_stage() {
+    [190, 191]
+  } else {
+    []
+  }
 
   Disk.restart(each(0..8))
   if not has_batch_after_recovery(junk_pages) {
-    expect syncs < 3
+    expect syncs < steps.syncs_to_stage()
     var reopened = open_store()
     reopened.repair(batch)
   }

@@ -1,11 +1,12 @@
 // However often the library is stopped, a change that reopening showed as absent stays absent.
 import io
 import system { FakeDisk }
-import ./crashes { changes_to_stage }
-import ./cue { Entry, Page }
-import ./store { Listed, Store }
-import ./test_helpers/data_folder { Folder, open_store, read_folder }
-import ./test_helpers/samples { light }
+import ../cue { Entry, Page }
+import ../store { Listed, Store }
+import ../test_helpers/data_folder { Folder, open_store, read_folder }
+import ../test_helpers/faults { disk_after_kill }
+import ../test_helpers/samples { light }
+import ../test_helpers/step_counts { StepCounts, one_slot }
 
 with Fs, Disk, FileInfo, FileControl = FakeDisk.new()
 
@@ -23,7 +24,7 @@ fn entries_after_recovery() -> List<Entry> {
 
 fn lose_power_before_stage_is_synced(entries: [Entry], seed: Int) {
   var cues = open_store()
-  Disk.power_loss_after = changes_to_stage
+  Disk.power_loss_after = StepCounts { slots: entries.size }.changes_to_stage()
   expect cues.write(entries) fails io.Error { .. }
   Disk.restart(seed)
 }
@@ -40,6 +41,15 @@ test "a second power cut doesn't bring back the batch that the first one lost" {
 }
 
 type Change = write(List<Entry>) | repair(List<Entry>) | erase(Page)
+
+// Each repair here names one damaged page.
+fn Change.steps(self) -> StepCounts {
+  match self {
+    :write(entries) => StepCounts { slots: entries.size }
+    :repair(entries) => StepCounts { blots: 1, slots: entries.size }
+    :erase(_) => one_slot
+  }
+}
 
 fn send(edit cues: Store, change: Change) {
   match change {
@@ -70,8 +80,7 @@ fn scene_after(folder: Folder, change: Change) -> List<Listed> {
 
 // What the folder may hold if the power fails in the change, at any point before its stage is safe.
 fn folders_after_power_cut(folder: Folder, change: Change) -> Set<Folder> {
-  changes_to_blot = if change is :repair(_) { 2 } else { 0 }
-  last_point = changes_to_blot + changes_to_stage
+  last_point = change.steps().changes_to_stage()
   var found = Set<Folder>()
   for changes in 1..=last_point {
     // The write of the stage can be torn in far more ways than the steps before it.
@@ -124,9 +133,10 @@ test "whatever reopening finds after a kill is on the disk" {
   var cues = open_store()
   cues.write(first_scene)
   cues.flip(14)
-  Disk.snapshot_at = each(0..25)
-  send(edit cues, each(Change.write(last_scene), :repair(last_scene + [light(14)]), :erase(0)))
-  with Fs, Disk, FileInfo, FileControl = Disk.at_snapshot() {
+  repair = Change.repair(last_scene + [light(14)])
+  change = each(Change.write(last_scene), repair, :erase(0))
+  changes = each(0..repair.steps().changes() + 4)  // This goes past the end of even the longest.
+  with Fs, Disk, FileInfo, FileControl = disk_after_kill(changes, () => send(edit cues, change)) {
     _ = open_store()
     found = read_folder()
     Disk.restart(each(0..4))

@@ -1,10 +1,14 @@
 // P3 and P4: whenever the library is stopped, a batch is there wholly or not at all.
 import io
 import system { FakeDisk }
-import ./cue { Entry, Slot }
-import ./store { Store }
-import ./test_helpers/data_folder { open_store, read_folder }
-import ./test_helpers/samples { light, light_record }
+import ../cue { Entry, Slot }
+import ../store { Store }
+import ../test_helpers/data_folder { open_store, read_folder }
+import ../test_helpers/faults {
+  FailedSync, disk_after_kill, disk_after_killed_open, meets_failed_sync,
+}
+import ../test_helpers/samples { light, light_record }
+import ../test_helpers/step_counts { StepCounts, one_slot, syncs_in_open }
 
 with Fs, Disk, FileInfo, FileControl = FakeDisk.new()
 
@@ -53,25 +57,21 @@ fn write_batch(edit cues: Store) -> Bool {
   true
 }
 
-// A write makes 18 changes: a truncation, a sync, the stage, a sync, 13 slots and a sync. A
-// recovery makes fewer than 22.
-const changes_in_write = 18
-const changes_in_recovery = 22
+const steps = StepCounts { slots: batch_pages.size }
 
 test "a write torn at any byte is there exactly if its stage was whole" {
-  stage_size = 43 * batch_pages.size + 13
-  max_bytes = each(0..=1131)
+  max_bytes = each(0..=steps.bytes())
   var cues = store_with_old_scene()
   cues.cut(lights(batch_pages, new_level), max_bytes)
-  expect has_batch_after_recovery() == (max_bytes >= stage_size)
+  expect has_batch_after_recovery() == (max_bytes >= steps.bytes_to_stage())
 }
 
 test "the power fails at any point in a write" {
   var cues = store_with_old_scene()
-  changes = each(0..=changes_in_write)
+  changes = each(0..=steps.changes())
   Disk.power_loss_after = changes
   was_acknowledged = write_batch(edit cues)
-  expect was_acknowledged == (changes == changes_in_write)
+  expect was_acknowledged == (changes == steps.changes())
 
   Disk.restart(each(0..20))
   expect has_batch_after_recovery() or not was_acknowledged
@@ -80,52 +80,45 @@ test "the power fails at any point in a write" {
 // Returns the disk as a kill would leave it: what was written is readable, but may not be durable.
 fn disk_after_killed_write(changes: Int) -> FakeDisk {
   var cues = store_with_old_scene()
-  Disk.snapshot_at = changes
-  expect write_batch(edit cues)
-  Disk.at_snapshot()
+  disk_after_kill(changes, () => cues.write(lights(batch_pages, new_level)))
 }
 
 test "a write is killed at any point, and then the power fails at any point in recovery" {
-  with Fs, Disk, FileInfo, FileControl = disk_after_killed_write(each(0..changes_in_write)) {
-    changes = each(0..=changes_in_recovery)
+  with Fs, Disk, FileInfo, FileControl = disk_after_killed_write(each(0..steps.changes())) {
+    changes = each(0..=steps.beyond_open())
     Disk.power_loss_after = changes
-    _ = store.open("d") catch io.Error(_) { expect changes < changes_in_recovery }
+    _ = store.open("d") catch io.Error(_) { expect changes < steps.beyond_open() }
     Disk.restart(each(0..4))
     _ = has_batch_after_recovery()
   }
 }
 
-// Returns the disk as a kill in `open` would leave it, or none if that makes too few changes.
-pub fn disk_after_killed_open(changes: Int) -> FakeDisk? {
-  Disk.snapshot_at = changes
-  _ = store.open("d")
-  if Disk.has_snapshot() { Disk.at_snapshot() } else { none }
-}
-
-// After this many changes, a write has written all of its stage.
-pub const changes_to_stage = 3
-
 test "a write is killed at any point, and then so is recovery, and the next one finishes it" {
-  changes = each(0..changes_in_write)
+  changes = each(0..steps.changes())
   with Fs, Disk, FileInfo, FileControl = disk_after_killed_write(changes) {
-    disk = disk_after_killed_open(each(0..changes_in_recovery)) else return
+    disk = disk_after_killed_open(each(0..steps.beyond_open())) else return
     with Fs, Disk, FileInfo, FileControl = take disk {
-      expect has_batch_after_recovery() == (changes >= changes_to_stage)
+      expect has_batch_after_recovery() == (changes >= steps.changes_to_stage())
       Disk.restart(0)
-      expect has_batch_after_recovery() == (changes >= changes_to_stage)
+      expect has_batch_after_recovery() == (changes >= steps.changes_to_stage())
     }
   }
 }
 
-// With four of the 13 slots written, `open` makes this many calls, if opening and reading count.
-const calls_in_recovery = 42
-
-// These sync the folder above, which a folder opens without.
-const calls_above: List<Int> = [0, 1, 2]
+// The calls that `open` makes before it recovers, if those that only open or look count too. The
+// first few sync the folder above, which a folder opens without.
+const calls_before_recovery = 17
+const calls_above = 3
 
 test "any one call fails in recovery, which says so, and the next one finishes the batch" {
-  with Fs, Disk, FileInfo, FileControl = disk_after_killed_write(changes_to_stage + 5) {
-    calls = each(0..calls_in_recovery + 20)
+  // Recovery reads the stage and syncs it, reads each slot, copies some and syncs `pages`.
+  slots_written = each(0..=steps.slots)
+  copies = steps.slots - slots_written
+  calls_in_open = calls_before_recovery + 2 + steps.slots + copies + 1
+
+  with Fs, Disk, FileInfo, FileControl =
+      disk_after_killed_write(steps.changes_to_slots(slots_written)) {
+    calls = each(0..calls_in_open + 20)
     Fs.failing_calls = [calls]
     has_failed = {
       _ = store.open("d")
@@ -134,7 +127,7 @@ test "any one call fails in recovery, which says so, and the next one finishes t
       true
     }
 
-    expect has_failed == (calls < calls_in_recovery and not calls_above.has(calls))
+    expect has_failed == (calls_above <= calls < calls_in_open)
 
     Fs.failing_calls = []
     expect has_batch_after_recovery()
@@ -142,11 +135,11 @@ test "any one call fails in recovery, which says so, and the next one finishes t
 }
 
 test "the scene that recovery shows outlasts a power cut in the next write" {
-  with Fs, Disk, FileInfo, FileControl = disk_after_killed_write(each(0..changes_in_write)) {
+  with Fs, Disk, FileInfo, FileControl = disk_after_killed_write(each(0..steps.changes())) {
     has_batch = has_batch_after_recovery()
 
     var cues = open_store()
-    Disk.power_loss_after = each(0..5)
+    Disk.power_loss_after = each(0..one_slot.changes())
     expect cues.write([light(300)]) fails io.Error { .. }
     Disk.restart(each(0..8))
     expect has_batch_after_recovery() == has_batch
@@ -161,32 +154,13 @@ test "the first write to a new folder outlasts a power cut" {
 }
 
 test "the first write outlasts a power cut, even if a run was killed as it made the folder" {
-  disk = disk_after_killed_open(each(0..changes_in_recovery)) else return
+  disk = disk_after_killed_open(each(0..steps.beyond_open())) else return
   with Fs, Disk, FileInfo, FileControl = take disk {
     var cues = open_store()
     cues.write([light(1)])
     Disk.restart(each(0..8))
     expect open_store().get(1) == :valid(light_record(1))
   }
-}
-
-// What a failed sync does with the bytes that it should have saved.
-pub type FailedSync = loses_them | loses_new_space | shows_freed_blocks | saves_them
-
-// Lets this many syncs through, and fails the next. Returns whether `work` got that far and failed.
-pub fn meets_failed_sync<E>(syncs: Int, kind: FailedSync, work: fn() fails E) -> Bool {
-  Disk.syncs_before_failure = syncs
-  Disk.shows_freed_blocks = kind is :shows_freed_blocks
-  Disk.false_sync_failures = if kind is :saves_them { 1 } else { 0 }
-  work() catch _ {
-    expect Disk.has_met_fault
-    Disk.syncs_before_failure = none
-    if kind is :loses_new_space { Disk.lose_added_bytes() }
-    return true
-  }
-
-  Disk.syncs_before_failure = none
-  false
 }
 
 // Checks that later writes, and the scene, outlast another power cut. Pages 201 and 12 share blocks
@@ -201,27 +175,21 @@ fn expect_later_writes_last(has_batch: Bool) {
   for page in later_pages { expect reopened.get(page) == :valid(light_record(page)) }
 }
 
-// A write syncs `stage` twice, and then `pages`.
-const syncs_in_write = 3
-
 test "any sync fails in a write, and after a power cycle the batch is whole and nothing is lost" {
   var cues = store_with_old_scene()
-  syncs = each(0..=syncs_in_write)
+  syncs = each(0..=steps.syncs())
   has_failed =
     meets_failed_sync(syncs, each(FailedSync.all), () => cues.write(lights(batch_pages, new_level)))
-  expect has_failed == (syncs < syncs_in_write)
+  expect has_failed == (syncs < steps.syncs())
 
   Disk.restart(each(0..20))
   has_batch = has_batch_after_recovery()
-  expect has_batch or syncs < 2
+  expect has_batch or syncs < steps.syncs_to_stage()
   expect_later_writes_last(has_batch)
 }
 
-// `open` syncs the folder's name, the folder, `stage` and `pages`.
-const syncs_in_open = 4
-
 test "any sync fails in recovery, and after a power cycle the batch is whole and nothing is lost" {
-  changes = each(0..=changes_in_write)
+  changes = each(0..=steps.changes())
   with Fs, Disk, FileInfo, FileControl = disk_after_killed_write(changes) {
     if each(false, true) { Disk.restart(1) }  // The write may have met a power cut instead.
     syncs = each(0..=syncs_in_open)
@@ -230,19 +198,19 @@ test "any sync fails in recovery, and after a power cycle the batch is whole and
 
     Disk.restart(each(0..4))
     has_batch = has_batch_after_recovery()
-    expect has_batch or changes <= changes_to_stage
+    expect has_batch or changes <= steps.changes_to_stage()
     expect_later_writes_last(has_batch)
   }
 }
 
 test "any sync fails as the folder is made or first written, and a power cycle makes it safe" {
-  syncs = each(0..=syncs_in_open + syncs_in_write)
+  syncs = each(0..=syncs_in_open + steps.syncs())
   has_failed = meets_failed_sync(syncs, each(FailedSync.all), () => {
     var cues = open_store()
     cues.write([light(1), light(200)])
   })
 
-  expect has_failed == (syncs < syncs_in_open + syncs_in_write)
+  expect has_failed == (syncs < syncs_in_open + steps.syncs())
 
   Disk.restart(each(0..8))
   var cues = open_store()
@@ -260,7 +228,11 @@ test "any sync fails as the folder is made or first written, and a power cycle m
 // The next three tests show the losses that README.md warns of, so that its warning stays true.
 test "without a power cycle, a failed sync of pages can lose half a scene and a later write" {
   var cues = store_with_old_scene()
-  expect meets_failed_sync(2, :loses_them, () => cues.write(lights(batch_pages, new_level)))
+  expect meets_failed_sync(
+    steps.syncs_to_stage(),
+    :loses_them,
+    () => cues.write(lights(batch_pages, new_level)),
+  )
 
   var reopened = open_store()
   expect shows_new_scene(reopened)
@@ -276,10 +248,14 @@ test "without a power cycle, a failed sync of pages can lose half a scene and a 
 
 test "without a power cycle, a failed sync of the stage can lose half a scene" {
   var cues = store_with_old_scene()
-  expect meets_failed_sync(1, :loses_them, () => cues.write(lights(batch_pages, new_level)))
+  expect meets_failed_sync(
+    steps.syncs_to_stage() - 1,
+    :loses_them,
+    () => cues.write(lights(batch_pages, new_level)),
+  )
 
   // The power fails as recovery copies from a stage that isn't on the disk.
-  Disk.power_loss_after = changes_in_recovery / 2
+  Disk.power_loss_after = steps.beyond_open() / 2
   expect store.open("d") fails io.Error { .. }
   Disk.restart(1)
 
@@ -289,7 +265,11 @@ test "without a power cycle, a failed sync of the stage can lose half a scene" {
 
 test "without a power cycle, a failed sync can leave a stale stage, to be copied over damage" {
   var cues = store_with_old_scene()
-  expect meets_failed_sync(1, :shows_freed_blocks, () => cues.write(lights(old_pages, new_level)))
+  expect meets_failed_sync(
+    steps.syncs_to_stage() - 1,
+    :shows_freed_blocks,
+    () => cues.write(lights(old_pages, new_level)),
+  )
   expect open_store().get(0) == :valid(light_record(0, 2, new_level))
 
   Disk.restart(0)
@@ -307,7 +287,7 @@ test "what a drill writes outlasts a power cut" {
   found = read_folder()
   match each(Drill.all) {
     :cut_in_stage => cues.cut([light(1)], 30)
-    :cut_in_slot => cues.cut([light(1)], 56 + 30)
+    :cut_in_slot => cues.cut([light(1)], one_slot.bytes_to_stage() + 30)
     :cut_in_blot => cues.cut([light(2)], 30, :repair)
     :flip => cues.flip(1)
     :rewind => cues.rewind()
