@@ -1,13 +1,12 @@
 // P5: whenever a repair is stopped, its batch is there wholly or not at all.
+// every_change.tests tries this scene too.
 import io
 import system { FakeDisk }
 import ../cue { Entry }
 import ../layout
 import ../store { Listed, Store }
 import ../test_helpers/data_folder { open_store }
-import ../test_helpers/faults {
-  FailedSync, disk_after_kill, disk_after_killed_open, meets_failed_sync,
-}
+import ../test_helpers/faults { disk_after_kill }
 import ../test_helpers/samples { light, light_record }
 import ../test_helpers/step_counts { StepCounts }
 
@@ -45,7 +44,8 @@ fn new_scene() -> List<Listed> {
 type Damage = first_byte | last_byte
 
 // The stage is left with a copy of the damaged pages, or else with the valid bystander.
-fn store_with_damage(damage: Damage, is_staged: Bool = false) -> Store {
+pub fn store_with_damage(is_staged: Bool = false) -> Store {
+  damage = each(Damage.all)
   var cues = open_store()
   if is_staged { cues.write([light(10)]) }
   for _ in 0..2 { cues.write(old_pages.map(page => light(page, 10))) }
@@ -67,19 +67,29 @@ fn scene_after_recovery() -> List<Listed> {
   listed
 }
 
-// `junk_pages` are empty ones that the disk itself may have damaged.
-fn has_batch_after_recovery(junk_pages: [Int] = []) -> Bool {
+// Any junk is the old stage's bytes, at the start of the block that `pages` gained for page 200.
+pub fn has_batch_after_recovery(may_show_junk: Bool = false) -> Bool {
+  junk_pages: List<Int> = if may_show_junk { [190, 191] } else { [] }
   listed =
     scene_after_recovery().filter(item => not (item.slot is :damaged and junk_pages.has(item.page)))
   expect listed == new_scene() or listed == damaged_scene()
   listed == new_scene()
 }
 
-const steps = StepCounts { blots: 2, slots: batch.size }
+pub fn send_batch(edit cues: Store) { cues.repair(batch) }
+
+// Sends the batch again if it isn't there, and checks that it outlasts a power cut.
+pub fn expect_repair_lasts(has_batch: Bool, may_show_junk: Bool) {
+  if not has_batch { open_store().repair(batch) }
+  Disk.restart(0)
+  expect has_batch_after_recovery(may_show_junk)
+}
+
+pub const steps = StepCounts { blots: 2, slots: batch.size }
 
 test "a repair torn at any byte is there exactly if its stage was whole, and can be sent again" {
   max_bytes = each(0..=steps.bytes())
-  var cues = store_with_damage(each(Damage.all), is_staged: each(false, true))
+  var cues = store_with_damage(is_staged: each(false, true))
   cues.cut(batch, max_bytes, :repair)
   has_batch = has_batch_after_recovery()
   expect has_batch == (max_bytes >= steps.bytes_to_stage())
@@ -105,56 +115,10 @@ test "whichever byte is damaged, a torn repair never brings the old record back 
     == if max_bytes < one_repair.bytes_to_stage() { :damaged } else { :valid(light_record(0)) }
 }
 
-// Tries the batch, and returns whether it was acknowledged.
-fn repair_batch(edit cues: Store) -> Bool {
-  cues.repair(batch) catch io.Error(_) { return false }
-  true
-}
-
-test "the power fails at any point in a repair" {
-  var cues = store_with_damage(each(Damage.all))
-  changes = each(0..=steps.changes())
-  Disk.power_loss_after = changes
-  was_acknowledged = repair_batch(edit cues)
-  expect was_acknowledged == (changes == steps.changes())
-
-  Disk.restart(each(0..40))
-  has_batch = has_batch_after_recovery()
-  if changes < steps.changes_to_stage() { expect not has_batch }
-  if changes > steps.changes_to_stage() { expect has_batch }
-}
-
-// Returns the disk as a kill would leave it: what was written is readable, but may not be durable.
-fn disk_after_killed_repair(changes: Int, is_staged: Bool = false) -> FakeDisk {
-  var cues = store_with_damage(each(Damage.all), is_staged)
-  disk_after_kill(changes, () => cues.repair(batch))
-}
-
-test "a repair is killed at any point, and then the power fails at any point in recovery" {
-  with Fs, Disk, FileInfo, FileControl = disk_after_killed_repair(each(0..steps.changes())) {
-    changes = each(0..=steps.beyond_open())
-    Disk.power_loss_after = changes
-    _ = store.open("d") catch io.Error(_) { expect changes < steps.beyond_open() }
-    Disk.restart(each(0..8))
-    _ = has_batch_after_recovery()
-  }
-}
-
-test "a repair is killed at any point, and then so is recovery, and the next one finishes it" {
-  changes = each(0..steps.changes())
-  with Fs, Disk, FileInfo, FileControl = disk_after_killed_repair(changes) {
-    disk = disk_after_killed_open(each(0..steps.beyond_open())) else return
-    with Fs, Disk, FileInfo, FileControl = take disk {
-      expect has_batch_after_recovery() == (changes >= steps.changes_to_stage())
-      Disk.restart(0)
-      expect has_batch_after_recovery() == (changes >= steps.changes_to_stage())
-    }
-  }
-}
-
 test "a repair that's killed before it empties the stage leaves recovery its copy of the old cues" {
   changes = each(0..steps.changes())
-  with Fs, Disk, FileInfo, FileControl = disk_after_killed_repair(changes, is_staged: true) {
+  var cues = store_with_damage(is_staged: true)
+  with Fs, Disk, FileInfo, FileControl = disk_after_kill(changes, () => send_batch(edit cues)) {
     expect scene_after_recovery()
       == if changes <= steps.changes_to_blot() {
         old_scene()
@@ -167,37 +131,12 @@ test "a repair that's killed before it empties the stage leaves recovery its cop
 }
 
 test "a power cut in a repair never mixes its batch with the old cues that the stage held" {
-  var cues = store_with_damage(each(Damage.all), is_staged: true)
+  var cues = store_with_damage(is_staged: true)
   changes = each(0..=steps.changes())
   Disk.power_loss_after = changes
-  _ = repair_batch(edit cues)
+  send_batch(edit cues) catch io.Error(_) {}
   Disk.restart(each(0..20))
   listed = scene_after_recovery()
   expect [old_scene(), damaged_scene(), new_scene()].has(listed)
   if changes > steps.changes_to_stage() { expect listed == new_scene() }
-}
-
-test "any sync fails in a repair, and after a power cycle it's whole or can be sent again" {
-  var cues = store_with_damage(each(Damage.all))
-  syncs = each(0..=steps.syncs())
-  kind = each(FailedSync.all)
-  expect meets_failed_sync(syncs, kind, () => cues.repair(batch)) == (syncs < steps.syncs())
-
-  // As in a write, this kind of disk may show the old stage's bytes at the start of the block that
-  // `pages` has just gained for page 200.
-  junk_pages: List<Int> = if kind is :shows_freed_blocks and syncs == steps.syncs_to_stage() {
-    [190, 191]
-  } else {
-    []
-  }
-
-  Disk.restart(each(0..8))
-  if not has_batch_after_recovery(junk_pages) {
-    expect syncs < steps.syncs_to_stage()
-    var reopened = open_store()
-    reopened.repair(batch)
-  }
-
-  Disk.restart(0)
-  expect has_batch_after_recovery(junk_pages)
 }

@@ -1,4 +1,5 @@
-// P3 and P4: whenever the library is stopped, a batch is there wholly or not at all.
+// P3 and P4: whenever a write or a recovery is stopped, the batch is there wholly or not at all.
+// every_change.tests tries this scene too.
 import io
 import system { FakeDisk }
 import ../cue { Entry, Slot }
@@ -23,7 +24,7 @@ const new_level = 20
 
 fn lights(pages: [Int], level: Int) -> List<Entry> { pages.map(page => light(page, level)) }
 
-fn store_with_old_scene() -> Store {
+pub fn store_with_old_scene() -> Store {
   var cues = open_store()
   cues.write([light(bystander)])
   cues.write(lights(old_pages, old_level))
@@ -41,7 +42,7 @@ fn shows_new_scene(cues: Store) -> Bool {
 }
 
 // Reopens the folder, checks P3 and P4, and returns whether the batch is there.
-fn has_batch_after_recovery() -> Bool {
+pub fn has_batch_after_recovery() -> Bool {
   cues = open_store()
   has_batch = shows_new_scene(cues)
   expect has_batch or shows_old_scene(cues)
@@ -51,58 +52,32 @@ fn has_batch_after_recovery() -> Bool {
   has_batch
 }
 
-// Tries the batch, and returns whether it was acknowledged.
-fn write_batch(edit cues: Store) -> Bool {
-  cues.write(lights(batch_pages, new_level)) catch io.Error(_) { return false }
-  true
+pub fn send_batch(edit cues: Store) { cues.write(lights(batch_pages, new_level)) }
+
+// Checks that later writes, and the scene, outlast another power cut. Pages 201 and 12 share blocks
+// with the batch, and the last write takes their place in the stage.
+pub fn expect_later_writes_last(has_batch: Bool) {
+  later_pages = [12, 201, 300]
+  var cues = open_store()
+  for page in later_pages { cues.write([light(page)]) }
+  Disk.restart(0)
+  expect has_batch_after_recovery() == has_batch
+  reopened = open_store()
+  for page in later_pages { expect reopened.get(page) == :valid(light_record(page)) }
 }
 
-const steps = StepCounts { slots: batch_pages.size }
+pub const steps = StepCounts { slots: batch_pages.size }
+
+fn disk_after_killed_write(changes: Int) -> FakeDisk {
+  var cues = store_with_old_scene()
+  disk_after_kill(changes, () => send_batch(edit cues))
+}
 
 test "a write torn at any byte is there exactly if its stage was whole" {
   max_bytes = each(0..=steps.bytes())
   var cues = store_with_old_scene()
   cues.cut(lights(batch_pages, new_level), max_bytes)
   expect has_batch_after_recovery() == (max_bytes >= steps.bytes_to_stage())
-}
-
-test "the power fails at any point in a write" {
-  var cues = store_with_old_scene()
-  changes = each(0..=steps.changes())
-  Disk.power_loss_after = changes
-  was_acknowledged = write_batch(edit cues)
-  expect was_acknowledged == (changes == steps.changes())
-
-  Disk.restart(each(0..20))
-  expect has_batch_after_recovery() or not was_acknowledged
-}
-
-// Returns the disk as a kill would leave it: what was written is readable, but may not be durable.
-fn disk_after_killed_write(changes: Int) -> FakeDisk {
-  var cues = store_with_old_scene()
-  disk_after_kill(changes, () => cues.write(lights(batch_pages, new_level)))
-}
-
-test "a write is killed at any point, and then the power fails at any point in recovery" {
-  with Fs, Disk, FileInfo, FileControl = disk_after_killed_write(each(0..steps.changes())) {
-    changes = each(0..=steps.beyond_open())
-    Disk.power_loss_after = changes
-    _ = store.open("d") catch io.Error(_) { expect changes < steps.beyond_open() }
-    Disk.restart(each(0..4))
-    _ = has_batch_after_recovery()
-  }
-}
-
-test "a write is killed at any point, and then so is recovery, and the next one finishes it" {
-  changes = each(0..steps.changes())
-  with Fs, Disk, FileInfo, FileControl = disk_after_killed_write(changes) {
-    disk = disk_after_killed_open(each(0..steps.beyond_open())) else return
-    with Fs, Disk, FileInfo, FileControl = take disk {
-      expect has_batch_after_recovery() == (changes >= steps.changes_to_stage())
-      Disk.restart(0)
-      expect has_batch_after_recovery() == (changes >= steps.changes_to_stage())
-    }
-  }
 }
 
 // The calls that `open` makes before it recovers, if those that only open or look count too. The
@@ -163,31 +138,6 @@ test "the first write outlasts a power cut, even if a run was killed as it made 
   }
 }
 
-// Checks that later writes, and the scene, outlast another power cut. Pages 201 and 12 share blocks
-// with the batch, and the last write takes their place in the stage.
-fn expect_later_writes_last(has_batch: Bool) {
-  later_pages = [12, 201, 300]
-  var cues = open_store()
-  for page in later_pages { cues.write([light(page)]) }
-  Disk.restart(0)
-  expect has_batch_after_recovery() == has_batch
-  reopened = open_store()
-  for page in later_pages { expect reopened.get(page) == :valid(light_record(page)) }
-}
-
-test "any sync fails in a write, and after a power cycle the batch is whole and nothing is lost" {
-  var cues = store_with_old_scene()
-  syncs = each(0..=steps.syncs())
-  has_failed =
-    meets_failed_sync(syncs, each(FailedSync.all), () => cues.write(lights(batch_pages, new_level)))
-  expect has_failed == (syncs < steps.syncs())
-
-  Disk.restart(each(0..20))
-  has_batch = has_batch_after_recovery()
-  expect has_batch or syncs < steps.syncs_to_stage()
-  expect_later_writes_last(has_batch)
-}
-
 test "any sync fails in recovery, and after a power cycle the batch is whole and nothing is lost" {
   changes = each(0..=steps.changes())
   with Fs, Disk, FileInfo, FileControl = disk_after_killed_write(changes) {
@@ -228,11 +178,7 @@ test "any sync fails as the folder is made or first written, and a power cycle m
 // The next three tests show the losses that README.md warns of, so that its warning stays true.
 test "without a power cycle, a failed sync of pages can lose half a scene and a later write" {
   var cues = store_with_old_scene()
-  expect meets_failed_sync(
-    steps.syncs_to_stage(),
-    :loses_them,
-    () => cues.write(lights(batch_pages, new_level)),
-  )
+  expect meets_failed_sync(steps.syncs_to_stage(), :loses_them, () => send_batch(edit cues))
 
   var reopened = open_store()
   expect shows_new_scene(reopened)
@@ -248,11 +194,7 @@ test "without a power cycle, a failed sync of pages can lose half a scene and a 
 
 test "without a power cycle, a failed sync of the stage can lose half a scene" {
   var cues = store_with_old_scene()
-  expect meets_failed_sync(
-    steps.syncs_to_stage() - 1,
-    :loses_them,
-    () => cues.write(lights(batch_pages, new_level)),
-  )
+  expect meets_failed_sync(steps.syncs_to_stage() - 1, :loses_them, () => send_batch(edit cues))
 
   // The power fails as recovery copies from a stage that isn't on the disk.
   Disk.power_loss_after = steps.beyond_open() / 2
