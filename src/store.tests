@@ -1,55 +1,12 @@
+// The library's calls, one at a time. Kills and power cuts are in crash_tests/.
 import system { FakeDisk }
 import ./test_helpers/data_folder { open_store, put_in_slot, read_folder }
 import ./test_helpers/samples { light, light_record }
+import ./test_helpers/step_counts { StepCounts, one_slot }
 
 with Fs, Disk, FileInfo, FileControl = FakeDisk.new()
 
 fn reopen() -> Recovery { open("d").1 }
-
-test "a new folder has two empty files" {
-  expect open("a/b").1 == Recovery { stage: :empty, restored: 0 }
-  expect io.list_names("a/b") == ["pages", "stage"]
-  expect io.read("a/b/pages").is_empty() and io.read("a/b/stage").is_empty()
-}
-
-test "a write fills its slots, and leaves its batch in the stage" {
-  var store = open_store()
-  store.write([light(2, 20), light(0, 10)])
-  (first, second) = (light_record(0, 1, 10), light_record(2, 1, 20))
-  gap = List.filled(43, u8(0))
-  expect read_folder().pages == layout.encode_record(first) + gap + layout.encode_record(second)
-  expect read_folder().stage == layout.encode_stage([first, second])
-  expect store.get(2) == :valid(second) and store.get(1) == :empty and store.get(9999) == :empty
-}
-
-test "writing the same cue again raises its version, and replaces a longer stage" {
-  var store = open_store()
-  store.write([light(1), light(2)])
-  store.write([light(1)])
-  expect store.get(1) == :valid(light_record(1, 2))
-  expect read_folder().stage == layout.encode_stage([light_record(1, 2)])
-}
-
-test "a refused batch changes nothing, and the other pages stay usable" {
-  var store = open_store()
-  store.write([light(0)])
-  put_in_slot(1, "junk")
-  put_in_slot(2, layout.encode_record(light_record(2, 999_999_999)))
-  changes = Fs.changes_tried
-  expect store.write([light(0), light(10_000)]) fails rules.Refusal.range
-  expect store.write([light(0), light(-1)]) fails rules.Refusal.range
-  expect store.write([light(0), light(0)]) fails rules.Refusal.duplicate
-  expect store.write([light(0), light(1)]) fails rules.Refusal.damaged
-  expect store.write([light(0), light(2)]) fails rules.Refusal.full
-  expect store.repair([light(1), light(10_000)]) fails rules.Refusal.range
-  expect store.repair([light(1), light(1)]) fails rules.Refusal.duplicate
-  expect store.repair([light(0), light(2), light(3)]) fails rules.Refusal.intact
-  expect store.repair([light(1), light(2)]) fails rules.Refusal.full
-  expect Fs.changes_tried == changes
-
-  store.write([light(0)])
-  expect store.get(0) == :valid(light_record(0, 2))
-}
 
 // Leaves page 0 valid, page 1 empty, page 2 with another page's record and page 3 flipped. Page 4
 // is valid, unless the file ends inside it.
@@ -62,41 +19,12 @@ fn store_with_odd_slots(file_size: Size) -> Store {
   store
 }
 
-test "list says what get does of each page in its range, wherever the file ends" {
-  store = store_with_odd_slots(each(0, 1, 43, 44, 172, 214, 215, 216))
-  (first, last) = (each(0..7), each(0..7))
-  changes = Fs.changes_tried
-  if first > last {
-    expect store.list(first, last) fails rules.Refusal.range
-  } else {
-    all = List.filled_by(7, page => Listed { page, slot: store.get(page) })
-    expect store.list(first, last) == all[first..=last].filter(item => item.slot is not :empty)
-  }
+// Opening and recovery.
 
-  expect Fs.changes_tried == changes
-}
-
-test "check counts the cues and names the damage, and ignores bytes beyond the last page" {
-  var store = store_with_odd_slots(214)
-  expect store.check() == Health { cues: 1, damaged: [2, 3, 4] }
-
-  store.flip(9999)
-  io.open_to_write("d/pages").write_at(430_000, "junk")
-  changes = Fs.changes_tried
-  expect store.check() == Health { cues: 1, damaged: [2, 3, 4, 9999] }
-  expect Fs.changes_tried == changes
-}
-
-test "a page whose slot is erased reads as empty, and its next cue has the next version" {
-  var store = open_store()
-  store.write([light(0)])
-  put_in_slot(1, layout.encode_erasure(Erasure { page: 1, version: 4 }))
-  expect store.get(1) == :empty
-  expect store.list(0, 9999) == [Listed { page: 0, slot: :valid(light_record(0)) }]
-  expect store.check() == Health { cues: 1, damaged: [] }
-
-  store.write([light(1)])
-  expect store.get(1) == :valid(light_record(1, 5))
+test "a new folder has two empty files" {
+  expect open("a/b").1 == Recovery { stage: :empty, restored: 0 }
+  expect io.list_names("a/b") == ["pages", "stage"]
+  expect io.read("a/b/pages").is_empty() and io.read("a/b/stage").is_empty()
 }
 
 test "recovery copies over empty, damaged and older slots, once, and leaves the stage alone" {
@@ -147,21 +75,24 @@ test "the largest stage is ok, and with one more byte it's bad and nothing is co
   expect reopen().restored == 64
 }
 
-test "after a write fails partway, the store does nothing until it's opened again" {
-  var store = open_store()
-  Fs.failing_changes = [each(0..6)]
-  expect store.write([light(1), light(2)]) fails io.Error { .. }
-  expect store.get(1) fails NeedsRecovery { .. }
-  expect store.list(0, 9999) fails NeedsRecovery { .. }
-  expect store.check() fails NeedsRecovery { .. }
-  expect store.write([light(3)]) fails NeedsRecovery { .. }
-  expect store.repair([light(3)]) fails NeedsRecovery { .. }
-  expect store.erase(3) fails NeedsRecovery { .. }
+// Writes and repairs.
 
-  reopened = open_store()
-  expect (reopened.get(1) is :valid(_)) == (reopened.get(2) is :valid(_))
-  _ = take reopened
-  expect reopen().restored == 0
+test "a write fills its slots, and leaves its batch in the stage" {
+  var store = open_store()
+  store.write([light(2, 20), light(0, 10)])
+  (first, second) = (light_record(0, 1, 10), light_record(2, 1, 20))
+  gap = List.filled(43, u8(0))
+  expect read_folder().pages == layout.encode_record(first) + gap + layout.encode_record(second)
+  expect read_folder().stage == layout.encode_stage([first, second])
+  expect store.get(2) == :valid(second) and store.get(1) == :empty and store.get(9999) == :empty
+}
+
+test "writing the same cue again raises its version, and replaces a longer stage" {
+  var store = open_store()
+  store.write([light(1), light(2)])
+  store.write([light(1)])
+  expect store.get(1) == :valid(light_record(1, 2))
+  expect read_folder().stage == layout.encode_stage([light_record(1, 2)])
 }
 
 test "a repair starts a damaged page again, even if the stage has a copy, and changes no other" {
@@ -179,21 +110,55 @@ test "a repair starts a damaged page again, even if the stage has a copy, and ch
   expect store.get(1) == :valid(light_record(1, 2)) and store.get(3) == :damaged
 }
 
-test "after a repair fails partway, the store does nothing until it's opened again" {
+test "a refused batch changes nothing, and the other pages stay usable" {
   var store = open_store()
-  store.flip(1)
-  Fs.failing_changes = [each(0..8)]
-  expect store.repair([light(1), light(2)]) fails io.Error { .. }
-  expect store.get(1) fails NeedsRecovery { .. }
-  expect store.list(0, 9999) fails NeedsRecovery { .. }
-  expect store.check() fails NeedsRecovery { .. }
-  expect store.write([light(3)]) fails NeedsRecovery { .. }
-  expect store.repair([light(1)]) fails NeedsRecovery { .. }
-  expect store.erase(1) fails NeedsRecovery { .. }
+  store.write([light(0)])
+  put_in_slot(1, "junk")
+  put_in_slot(2, layout.encode_record(light_record(2, 999_999_999)))
+  changes = Fs.changes_tried
+  expect store.write([light(0), light(10_000)]) fails rules.Refusal.range
+  expect store.write([light(0), light(-1)]) fails rules.Refusal.range
+  expect store.write([light(0), light(0)]) fails rules.Refusal.duplicate
+  expect store.write([light(0), light(1)]) fails rules.Refusal.damaged
+  expect store.write([light(0), light(2)]) fails rules.Refusal.full
+  expect store.repair([light(1), light(10_000)]) fails rules.Refusal.range
+  expect store.repair([light(1), light(1)]) fails rules.Refusal.duplicate
+  expect store.repair([light(0), light(2), light(3)]) fails rules.Refusal.intact
+  expect store.repair([light(1), light(2)]) fails rules.Refusal.full
+  expect Fs.changes_tried == changes
 
-  health = open_store().check()
-  expect health == Health { cues: 0, damaged: [1] } or health == Health { cues: 2, damaged: [] }
+  store.write([light(0)])
+  expect store.get(0) == :valid(light_record(0, 2))
 }
+
+// Reads.
+
+test "list says what get does of each page in its range, wherever the file ends" {
+  store = store_with_odd_slots(each(0, 1, 43, 44, 172, 214, 215, 216))
+  (first, last) = (each(0..7), each(0..7))
+  changes = Fs.changes_tried
+  if first > last {
+    expect store.list(first, last) fails rules.Refusal.range
+  } else {
+    all = List.filled_by(7, page => Listed { page, slot: store.get(page) })
+    expect store.list(first, last) == all[first..=last].filter(item => item.slot is not :empty)
+  }
+
+  expect Fs.changes_tried == changes
+}
+
+test "check counts the cues and names the damage, and ignores bytes beyond the last page" {
+  var store = store_with_odd_slots(214)
+  expect store.check() == Health { cues: 1, damaged: [2, 3, 4] }
+
+  store.flip(9999)
+  io.open_to_write("d/pages").write_at(430_000, "junk")
+  changes = Fs.changes_tried
+  expect store.check() == Health { cues: 1, damaged: [2, 3, 4, 9999] }
+  expect Fs.changes_tried == changes
+}
+
+// Erases.
 
 test "an erase puts an erasure in the stage and in its slot, and changes no other" {
   var store = store_with_odd_slots(215)
@@ -217,20 +182,19 @@ test "an erase of an empty, erased or damaged page changes nothing" {
   expect store.get(4) == :valid(light_record(4))
 }
 
-test "after an erase fails partway, the store does nothing until it's opened again" {
+test "a page whose slot is erased reads as empty, and its next cue has the next version" {
   var store = open_store()
-  store.write([light(1)])
-  Fs.failing_changes = [each(0..5)]
-  expect store.erase(1) fails io.Error { .. }
-  expect store.get(1) fails NeedsRecovery { .. }
-  expect store.list(0, 9999) fails NeedsRecovery { .. }
-  expect store.check() fails NeedsRecovery { .. }
-  expect store.write([light(3)]) fails NeedsRecovery { .. }
-  expect store.repair([light(3)]) fails NeedsRecovery { .. }
-  expect store.erase(each(1, 3)) fails NeedsRecovery { .. }
+  store.write([light(0)])
+  put_in_slot(1, layout.encode_erasure(Erasure { page: 1, version: 4 }))
+  expect store.get(1) == :empty
+  expect store.list(0, 9999) == [Listed { page: 0, slot: :valid(light_record(0)) }]
+  expect store.check() == Health { cues: 1, damaged: [] }
 
-  expect open_store().get(1) is not :damaged
+  store.write([light(1)])
+  expect store.get(1) == :valid(light_record(1, 5))
 }
+
+// Drills.
 
 test "a cut writes just the first bytes of the stage and then of the slots" {
   batch: Batch = [light_record(0), light_record(1)]
@@ -289,17 +253,7 @@ test "rewind puts back what was held, however long, and empties the stage if not
   expect read_folder().stage.is_empty()
 }
 
-test "a rewind after a cut is refused, so reopening finishes the scene" {
-  var store = open_store()
-  store.write([light(1, 10), light(2, 10)])
-  store.cut([light(1, 20), light(2, 20)], 142)
-  expect store.rewind() fails NeedsRecovery { .. }
-
-  reopened = open_store()
-  for page in 1..=2 {
-    expect reopened.get(page) == :valid(light_record(page, 2, 20))
-  }
-}
+// Changes that stop partway.
 
 type Call = get | list | check | write | repair | erase | cut | flip | hold | rewind
 
@@ -327,10 +281,23 @@ fn make_call(edit store: Store, call: Call) {
   }
 }
 
+fn expect_every_call_refused(edit store: Store) {
+  changes = Fs.changes_tried
+  for call in Call.all {
+    expect make_call(edit store, call) fails NeedsRecovery { .. }
+  }
+
+  // Even these, which a working store would answer without touching its files.
+  expect store.repair([light(9)]) fails NeedsRecovery { .. }
+  expect store.erase(9) fails NeedsRecovery { .. }
+  expect Fs.changes_tried == changes
+}
+
 test "once any change has stopped partway, the folder is free and the store refuses every call" {
   var store = store_with_cue_and_damage()
   first = each(Call.all)
-  Fs.failing_changes = [each(0..10)]
+  longest = StepCounts { blots: 1, slots: 2 }  // The repair. At the last point, nothing fails.
+  Fs.failing_changes = [each(0..=longest.changes())]
   has_stopped = {
     make_call(edit store, first)
     first is :cut
@@ -345,13 +312,9 @@ test "once any change has stopped partway, the folder is free and the store refu
     return
   }
 
+  expect_every_call_refused(edit store)
   _reopened = open_store()
-  changes = Fs.changes_tried
-  for call in Call.all {
-    expect make_call(edit store, call) fails NeedsRecovery { .. }
-  }
-
-  expect Fs.changes_tried == changes
+  expect_every_call_refused(edit store)
 }
 
 test "a call that was only refused stops nothing" {
@@ -362,4 +325,49 @@ test "a call that was only refused stops nothing" {
   expect store.cut([light(1), light(1)], 5) fails rules.Refusal.duplicate
   expect store.list(2, 1) fails rules.Refusal.range
   expect make_call(edit store, each(Call.all)) succeeds
+}
+
+test "a rewind after a cut is refused, so reopening finishes the scene" {
+  var store = open_store()
+  store.write([light(1, 10), light(2, 10)])
+  store.cut([light(1, 20), light(2, 20)], 142)
+  expect store.rewind() fails NeedsRecovery { .. }
+
+  reopened = open_store()
+  for page in 1..=2 {
+    expect reopened.get(page) == :valid(light_record(page, 2, 20))
+  }
+}
+
+// Fails one of the steps that `work` takes. The test runs once for each of them.
+fn fail_partway<E>(steps: StepCounts, work: fn() fails E | io.Error) {
+  Fs.failing_changes = [each(0..steps.changes())]
+  expect work() fails io.Error { .. }
+}
+
+test "after a write fails partway, reopening shows all of its batch or none" {
+  var store = open_store()
+  fail_partway(StepCounts { slots: 2 }, () => store.write([light(1), light(2)]))
+
+  reopened = open_store()
+  expect (reopened.get(1) is :valid(_)) == (reopened.get(2) is :valid(_))
+  _ = take reopened
+  expect reopen().restored == 0
+}
+
+test "after a repair fails partway, reopening shows the damage or the whole batch" {
+  var store = open_store()
+  store.flip(1)
+  fail_partway(StepCounts { blots: 1, slots: 2 }, () => store.repair([light(1), light(2)]))
+
+  health = open_store().check()
+  expect health == Health { cues: 0, damaged: [1] } or health == Health { cues: 2, damaged: [] }
+}
+
+test "after an erase fails partway, reopening doesn't show its page as damaged" {
+  var store = open_store()
+  store.write([light(1)])
+  fail_partway(one_slot, () => { _ = store.erase(1) })
+
+  expect open_store().get(1) is not :damaged
 }
