@@ -1,46 +1,18 @@
 // These tests run the real main on a simulated machine.
 import sim
 import server/scenarios {
-  CommandResult, becomes_true, main_host, read_file, read_file_bytes, run_command, set_disk_fault,
+  CommandResult, becomes_true, main_host, read_file_bytes, run_command, set_disk_fault,
   start_command, write_file,
 }
-import ./cue { Record }
 import ./layout
 import ./test_helpers/samples { light_record }
-
-fn with_driver(scene: fn()) { scenarios.run(main, autostart: false, scene) }
-
-// Runs the driver on the folder d. Each exchange is an input line and its answer.
-fn expect_session(greeting: Str, exchanges: [(Str, Str)], exit_code: Int = 0) {
-  input = exchanges.map(((line, _)) => "{line}\n").join("")
-  answers = exchanges.map(((_, answer)) => "{answer}\n").join("")
-  expect run_command("d", input: input)
-    == CommandResult { exit_code, stdout: "{greeting}\n{answers}" }
-}
-
-// Runs the driver on the folder d, with input that may end partway through a line.
-fn expect_output(input: Str, stdout: Str) {
-  expect run_command("d", input: input) == CommandResult { stdout }
-}
+import ./test_helpers/sessions { expect_output, expect_session, with_driver }
 
 test "anything but one argument is a usage error, and touches nothing" with scenarios {
   with_driver(() => {
     expect run_command("") == CommandResult { exit_code: 2, stderr: "usage\n" }
     expect run_command("a b") == CommandResult { exit_code: 2, stderr: "usage\n" }
     expect main_host().edit_disk(disk => disk.changes_tried) == 0
-  })
-}
-
-test "cues are written, read, and still there in the next run" with scenarios {
-  with_driver(() => {
-    expect_session("stage none restored 0", [
-      ("get 7", "empty"),
-      ("write 7:L:12:255:3000 2:M:3:4500:8000", "ok 2"),
-      ("get 7", "v1 7:L:12:255:3000"),
-      ("get 2", "v1 2:M:3:4500:8000"),
-      ("get 3", "empty"),
-    ])
-    expect_session("stage ok restored 0", [("get 7", "v1 7:L:12:255:3000")])
   })
 }
 
@@ -149,22 +121,6 @@ test "the drills run after a refusal, and nothing does after a cut" with scenari
   })
 }
 
-test "a refused command gives its error, and the driver goes on" with scenarios {
-  with_driver(() => {
-    expect_session("stage none restored 0", [
-      ("go", "error unknown"),
-      ("write", "error missing"),
-      ("write 1:X:1:0:0", "error malformed"),
-      ("write 1:L:1:256:0", "error range"),
-      ("write 1:L:1:1:0 1:L:2:2:0", "error duplicate"),
-      ("get 10000", "error range"),
-      ("get 1 2", "error malformed"),
-      ("cut 5", "error missing"),
-      ("get 1", "empty"),
-    ])
-  })
-}
-
 test "junk in the files damages only its own page" with scenarios {
   with_driver(() => {
     write_file("d/pages", "0000 0000")
@@ -176,151 +132,6 @@ test "junk in the files damages only its own page" with scenarios {
       ("get 1", "v1 1:L:1:5:0"),
       ("get 0", "damaged"),
     ])
-  })
-}
-
-test "list shows the cues and the damage in its range" with scenarios {
-  with_driver(() => {
-    expect_session("stage none restored 0", [
-      ("list", "pages 0"),
-      ("write 9999:L:1:0:0 2:M:3:4500:8000", "ok 2"),
-      ("flip 7", "ok"),
-      ("list", "pages 3: 2:M:3:4500:8000 7:damaged 9999:L:1:0:0"),
-      ("list 2 7", "pages 2: 2:M:3:4500:8000 7:damaged"),
-      ("list 3 6", "pages 0"),
-      ("list 7 2", "error range"),
-    ])
-  })
-}
-
-test "check counts the cues and names the damaged pages" with scenarios {
-  with_driver(() => {
-    expect_session("stage none restored 0", [
-      ("check", "cues 0 damaged 0"),
-      ("write 40:L:1:0:0 2:M:3:4500:8000", "ok 2"),
-      ("check", "cues 2 damaged 0"),
-      ("flip 40", "ok"),
-      ("flip 7", "ok"),
-      ("check", "cues 1 damaged 2: 7 40"),
-    ])
-  })
-}
-
-// Page 1 is one byte away from its record at version 5.
-const one_damaged_page = [
-  "0000 000000003 L 012 00255 003000 C8CD0B91\n",
-  "X001 000000005 M 003 04500 008000 0135BD41\n",
-  "0002 000000002 L 007 00040 000000 6DAE9BD7\n",
-].join("")
-
-test "a scene is sent again by repair, and only its damaged page starts again" with scenarios {
-  with_driver(() => {
-    write_file("d/pages", one_damaged_page)
-    expect_session("stage none restored 0", [
-      ("check", "cues 2 damaged 1: 1"),
-      ("list", "pages 3: 0:L:12:255:3000 1:damaged 2:L:7:40:0"),
-      ("write 1:M:3:4500:8000", "error damaged"),
-      ("repair 4:L:9:10:0 1:M:3:4500:8000 0:L:12:200:3000", "ok 3"),
-      ("get 0", "v4 0:L:12:200:3000"),
-      ("get 1", "v1 1:M:3:4500:8000"),
-      ("get 2", "v2 2:L:7:40:0"),
-      ("get 4", "v1 4:L:9:10:0"),
-      ("check", "cues 4 damaged 0"),
-    ])
-    expect_session("stage ok restored 0", [
-      ("repair 1:M:3:4500:8000", "error intact"),
-      ("write 1:M:3:0:500", "ok 1"),
-      ("get 1", "v2 1:M:3:0:500"),
-      ("flip 1", "ok"),
-      ("repair 1:M:3:70:500", "ok 1"),
-      ("get 1", "v1 1:M:3:70:500"),
-      ("list 1 4", "pages 3: 1:M:3:70:500 2:L:7:40:0 4:L:9:10:0"),
-    ])
-  })
-}
-
-test "check, list and repair give their errors on a new folder" with scenarios {
-  with_driver(() => {
-    expect_session("stage none restored 0", [
-      ("check", "cues 0 damaged 0"),
-      ("list", "pages 0"),
-      ("check 1", "error malformed"),
-      ("list 5", "error missing"),
-      ("list x", "error missing"),
-      ("list 1 2 3", "error malformed"),
-      ("list 10000 x", "error malformed"),
-      ("list 0 10000", "error range"),
-      ("list 5 4", "error range"),
-      ("repair 1:L:1:1:0", "error intact"),
-      ("get 1", "empty"),
-    ])
-  })
-}
-
-test "a repair leaves the damage that it doesn't name" with scenarios {
-  with_driver(() => {
-    expect_session("stage none restored 0", [
-      ("write 0:L:1:0:0 40:L:2:5:0 9999:M:512:65535:999999", "ok 3"),
-      ("flip 9999", "ok"),
-      ("flip 7", "ok"),
-      ("flip 40", "ok"),
-      ("check", "cues 1 damaged 3: 7 40 9999"),
-      ("list 007 40", "pages 2: 7:damaged 40:damaged"),
-      ("list 8 39", "pages 0"),
-      ("repair 9999:M:512:65535:999999 7:L:3:3:3", "ok 2"),
-      ("list 9999 9999", "pages 1: 9999:M:512:65535:999999"),
-      ("check", "cues 3 damaged 1: 40"),
-    ])
-  })
-}
-
-test "a repair's failures win in order, and a damaged page is never full" with scenarios {
-  with_driver(() => {
-    write_file(
-      "d/pages",
-      "0000 999999999 L 001 00001 000000 22155FAA\nX001 999999999 L 002 00002 000000 0402E1C7\n",
-    )
-    expect_session("stage none restored 0", [
-      ("repair", "error missing"),
-      ("repair 1:L:2:256:0 2:X:1:0:0", "error malformed"),
-      ("repair 1:L:2:256:0", "error range"),
-      ("repair 3:L:1:1:0 3:L:1:2:0", "error duplicate"),
-      ("repair 0:L:1:5:0", "error intact"),
-      ("repair 0:L:1:5:0 1:L:2:6:0", "error full"),
-      ("list", "pages 2: 0:L:1:1:0 1:damaged"),
-      ("repair 1:L:2:6:0", "ok 1"),
-      ("get 1", "v1 1:L:2:6:0"),
-    ])
-  })
-}
-
-test "a cut repair is refused as a repair is, or else stops the driver" with scenarios {
-  with_driver(() => {
-    write_file("d/pages", one_damaged_page)
-    expect_session(
-      "stage none restored 0",
-      [
-        ("cut 9 repair", "error missing"),
-        ("cut 9 repair 0:L:12:1:0", "error intact"),
-        ("cut 9 1:M:3:100:0", "error damaged"),
-        ("cut 0 repair 0:L:12:1:0 1:M:3:100:0", "cut"),
-      ],
-      exit_code: 3,
-    )
-    expect_session(
-      "stage none restored 0",
-      [
-        ("get 0", "v3 0:L:12:255:3000"),
-        ("get 1", "damaged"),
-        ("cut 100000 repair 0:L:12:1:0 1:M:3:100:0", "cut"),
-      ],
-      exit_code: 3,
-    )
-    expect_output(
-      "get 0\nget 1\nflip 2\ncheck\nrepair 2:L:7:40:0",
-      "stage ok restored 0\nv4 0:L:12:1:0\nv1 1:M:3:100:0\nok\ncues 2 damaged 1: 2\n"
-        + "error unfinished\n",
-    )
   })
 }
 
@@ -361,136 +172,6 @@ test "a bad stage can leave half a scene that check passes, until it's sent agai
   })
 }
 
-test "an erased cue is gone, and still gone in the next run" with scenarios {
-  with_driver(() => {
-    expect_session("stage none restored 0", [
-      ("write 7:L:12:255:3000 2:M:3:4500:8000 9:L:1:0:0", "ok 3"),
-      ("check", "cues 3 damaged 0"),
-      ("erase 7", "ok 1"),
-      ("get 7", "empty"),
-      ("get 2", "v1 2:M:3:4500:8000"),
-      ("list", "pages 2: 2:M:3:4500:8000 9:L:1:0:0"),
-      ("check", "cues 2 damaged 0"),
-      ("write 4:L:5:6:7", "ok 1"),
-    ])
-    expect_session("stage ok restored 0", [
-      ("get 7", "empty"),
-      ("list", "pages 3: 2:M:3:4500:8000 4:L:5:6:7 9:L:1:0:0"),
-      ("erase 7", "ok 0"),
-      ("list 7 7", "pages 0"),
-    ])
-  })
-}
-
-test "an erase of an empty page is ok 0, and the first and last pages can be erased"
-    with scenarios {
-  with_driver(() => {
-    expect_session("stage none restored 0", [
-      ("erase 5", "ok 0"),
-      ("erase 9999", "ok 0"),
-      ("get 5", "empty"),
-      ("check", "cues 0 damaged 0"),
-    ])
-    expect_session("stage none restored 0", [
-      ("write 0:L:1:1:1 9999:M:512:65535:999999", "ok 2"),
-      ("erase 0000", "ok 1"),
-      ("  erase   9999 ", "ok 1"),
-      ("erase 9999", "ok 0"),
-      ("list", "pages 0"),
-      ("check", "cues 0 damaged 0"),
-    ])
-  })
-}
-
-test "a damaged page has to be repaired before it's erased" with scenarios {
-  with_driver(() => {
-    write_file(
-      "d/pages",
-      [
-        "0000 000000003 L 001 00009 000000 68090B38\n",
-        "0001 000000025 M 002 04501 008000 969EAF29\n",
-        "0002 000000007 L 003 00009 000000 CFB96FB0\n",
-      ].join(""),
-    )
-    expect_session("stage none restored 0", [
-      ("erase 1", "error damaged"),
-      ("erase 0", "ok 1"),
-      ("list", "pages 2: 1:damaged 2:L:3:9:0"),
-      ("repair 1:M:2:4500:8000", "ok 1"),
-      ("erase 1", "ok 1"),
-      ("get 1", "empty"),
-      ("get 2", "v7 2:L:3:9:0"),
-      ("check", "cues 1 damaged 0"),
-    ])
-  })
-}
-
-test "an erase that's refused leaves the cue" with scenarios {
-  with_driver(() => {
-    expect_output(
-      "write 1:L:1:9:0\nerase\nerase x\nerase -1\nerase 1 2\nerase 1:L:1:9:0\nerase 10000\n"
-        + "erase 10000 1\nErase 1\ncut 10 erase 1\nget 1\nerase 1",
-      "stage none restored 0\nok 1\nerror missing\nerror malformed\nerror malformed\n"
-        + "error malformed\nerror malformed\nerror range\nerror malformed\nerror unknown\n"
-        + "error malformed\nv1 1:L:1:9:0\nerror unfinished\n",
-    )
-    expect_session("stage ok restored 0", [("get 1", "v1 1:L:1:9:0")])
-  })
-}
-
-test "a stale stage neither brings an erased cue back nor erases its successor" with scenarios {
-  with_driver(() => {
-    expect_session("stage none restored 0", [
-      ("write 1:L:1:9:0", "ok 1"),
-      ("hold", "ok"),
-      ("erase 1", "ok 1"),
-      ("rewind", "ok"),
-    ])
-    expect_session("stage ok restored 0", [
-      ("get 1", "empty"),
-      ("hold", "ok"),
-      ("write 1:L:1:10:0", "ok 1"),
-      ("rewind", "ok"),
-    ])
-    expect_session("stage ok restored 0", [
-      ("get 1", "v2 1:L:1:10:0"),
-      ("erase 1", "ok 1"),
-      ("hold", "ok"),
-      ("write 1:L:1:11:0", "ok 1"),
-      ("rewind", "ok"),
-    ])
-    expect_session("stage ok restored 0", [("get 1", "v3 1:L:1:11:0")])
-  })
-}
-
-test "damage to a page that was just erased is mended to empty" with scenarios {
-  with_driver(() => {
-    expect_session("stage none restored 0", [
-      ("write 1:L:1:9:0", "ok 1"),
-      ("erase 1", "ok 1"),
-      ("flip 1", "ok"),
-      ("get 1", "damaged"),
-    ])
-    expect_session("stage ok restored 1", [("get 1", "empty")])
-  })
-}
-
-test "a page at its last version can be erased, and is still full" with scenarios {
-  with_driver(() => {
-    write_file("d/pages", "0000 999999999 L 001 00001 000000 22155FAA\n")
-    expect_session("stage none restored 0", [
-      ("erase 0", "ok 1"),
-      ("write 0:L:1:2:0", "error full"),
-      ("get 0", "empty"),
-      ("erase 0", "ok 0"),
-      ("write 1:L:1:5:0", "ok 1"),
-      ("erase 1", "ok 1"),
-      ("write 1:L:1:6:0", "ok 1"),
-      ("get 1", "v2 1:L:1:6:0"),
-    ])
-  })
-}
-
 // This shows two losses that README.md warns of, so that its warning stays true.
 test "a stale stage brings an erased cue back over damage, or erases a repair" with scenarios {
   with_driver(() => {
@@ -510,33 +191,6 @@ test "a stale stage brings an erased cue back over damage, or erases a repair" w
       ("rewind", "ok"),
     ])
     expect_session("stage ok restored 1", [("get 1", "empty")])
-  })
-}
-
-test "a page's last version can be written, and then it's full" with scenarios {
-  with_driver(() => {
-    write_file("d/pages", "0000 999999998 L 001 00000 000000 AAB4C877\n")
-    expect_session("stage none restored 0", [
-      ("write 0:L:1:1:0", "ok 1"),
-      ("write 0:L:1:2:0", "error full"),
-      ("get 0", "v999999999 0:L:1:1:0"),
-    ])
-  })
-}
-
-test "any cue at any version is restored, shown and written again" (record: Record) with scenarios {
-  page = record.entry.page
-  letter = if record.entry.kind is :light { "L" } else { "M" }
-  word = "{page}:{letter}:{record.entry.target}:{record.entry.value}:{record.entry.fade}"
-  is_full = record.version == 999_999_999
-  with_driver(() => {
-    write_file("d/stage", layout.encode_stage([record]))
-    expect_session("stage ok restored 1", [
-      ("get {page}", "v{record.version} {word}"),
-      ("write {word}", if is_full { "error full" } else { "ok 1" }),
-      ("get {page}", "v{min(record.version + 1, 999_999_999)} {word}"),
-    ])
-    expect_session("stage ok restored 0", [])
   })
 }
 
