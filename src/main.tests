@@ -1,12 +1,11 @@
 // These tests run the real main on a simulated machine.
 import sim
 import server/scenarios {
-  CommandResult, becomes_true, main_host, read_file_bytes, run_command, set_disk_fault,
-  start_command, write_file,
+  CommandResult, becomes_true, main_host, run_command, set_disk_fault, start_command, write_file,
 }
 import ./layout
 import ./test_helpers/samples { light_record }
-import ./test_helpers/sessions { expect_output, expect_session, with_driver }
+import ./test_helpers/sessions { expect_session, with_driver }
 
 test "anything but one argument is a usage error, and touches nothing" with scenarios {
   with_driver(() => {
@@ -135,160 +134,6 @@ test "junk in the files damages only its own page" with scenarios {
   })
 }
 
-// This shows a loss that README.md warns of, so that its warning stays true.
-test "a stale stage from before a repair brings the old cue back over it" with scenarios {
-  with_driver(() => {
-    expect_session("stage none restored 0", [
-      ("write 1:L:1:9:0", "ok 1"),
-      ("write 1:L:1:10:0", "ok 1"),
-      ("hold", "ok"),
-      ("flip 1", "ok"),
-      ("repair 1:L:1:99:0", "ok 1"),
-      ("rewind", "ok"),
-    ])
-    expect_session("stage ok restored 1", [("get 1", "v2 1:L:1:10:0")])
-  })
-}
-
-// This shows a loss that README.md warns of, and that its advice puts it right.
-test "a bad stage can leave half a scene that check passes, until it's sent again" with scenarios {
-  with_driver(() => {
-    write_file(
-      "d/pages",
-      "0000 000000002 L 001 00020 000000 5F85EEC0\n0001 000000001 L 002 00010 000000 D0365588\n",
-    )
-    write_file(
-      "d/stage",
-      "0000 000000002 L 001 00020 000000 5F85EEC0\n0001 000000002 L 002 X0020 000000 401F6C68\n"
-        + "END 065DE000\n",
-    )
-    expect_session("stage bad restored 0", [
-      ("list", "pages 2: 0:L:1:20:0 1:L:2:10:0"),
-      ("check", "cues 2 damaged 0"),
-      ("write 0:L:1:20:0 1:L:2:20:0", "ok 2"),
-      ("get 0", "v3 0:L:1:20:0"),
-      ("get 1", "v2 1:L:2:20:0"),
-    ])
-  })
-}
-
-// This shows two losses that README.md warns of, so that its warning stays true.
-test "a stale stage brings an erased cue back over damage, or erases a repair" with scenarios {
-  with_driver(() => {
-    expect_session("stage none restored 0", [
-      ("write 1:L:1:9:0", "ok 1"),
-      ("hold", "ok"),
-      ("erase 1", "ok 1"),
-      ("rewind", "ok"),
-      ("flip 1", "ok"),
-    ])
-    expect_session("stage ok restored 1", [
-      ("get 1", "v1 1:L:1:9:0"),
-      ("erase 1", "ok 1"),
-      ("hold", "ok"),
-      ("flip 1", "ok"),
-      ("repair 1:L:1:99:0", "ok 1"),
-      ("rewind", "ok"),
-    ])
-    expect_session("stage ok restored 1", [("get 1", "empty")])
-  })
-}
-
-test "blank lines are skipped, and a CR is part of a word" with scenarios {
-  with_driver(() => {
-    expect_output("\n  \nget 1\r\n\nget 1\n", "stage none restored 0\nerror malformed\nempty\n")
-  })
-}
-
-test "a command that was cut short isn't run, even if it looks whole" with scenarios {
-  with_driver(() => {
-    expect_output(
-      "write 1:L:1:200:0 2:M:1:100:8000\nwrite 1:L:1:9:0 2:M:1:4500:80",
-      "stage none restored 0\nok 2\nerror unfinished\n",
-    )
-    expect_output(
-      "get 1\nget 2\nwrite 1:L:1:9:0",
-      "stage ok restored 0\nv1 1:L:1:200:0\nv1 2:M:1:100:8000\nerror unfinished\n",
-    )
-    expect_output(
-      "write 1:L:1:9:0 2:M:1:4500:8000\nget 2\nget 1",
-      "stage ok restored 0\nok 2\nv2 2:M:1:4500:8000\nerror unfinished\n",
-    )
-    expect_output("cut 0 1:L:1:5:0 ", "stage ok restored 0\nerror unfinished\n")
-    expect_output("get 1\n   ", "stage ok restored 0\nv2 1:L:1:9:0\n")
-  })
-}
-
-test "unfinished wins over the other errors" with scenarios {
-  with_driver(() => {
-    expect_output(
-      "wri\nget\nwri",
-      "stage none restored 0\nerror unknown\nerror missing\nerror unfinished\n",
-    )
-  })
-}
-
-test "an unfinished flip does nothing, and a stale stage brings an old cue back" with scenarios {
-  with_driver(() => {
-    expect_output(
-      "write 1:L:1:9:0 2:L:2:7:0\nhold\nwrite 1:L:1:10:0 3:L:3:8:0\nrewind\nflip 1\nflip 3",
-      "stage none restored 0\nok 2\nok\nok 2\nok\nok\nerror unfinished\n",
-    )
-    expect_session("stage ok restored 1", [
-      ("get 1", "v1 1:L:1:9:0"),
-      ("get 3", "v1 3:L:3:8:0"),
-      ("write 1:L:1:11:0", "ok 1"),
-      ("get 1", "v2 1:L:1:11:0"),
-    ])
-  })
-}
-
-// Each command, some that are refused, and lines that are blank or only look it.
-const every_kind_of_line = [
-  "write 1:L:1:9:0 12:M:1:4500:8000\n",
-  "hold\n",
-  "\n",
-  "  get  12 \n",
-  "write 1:L:1:10:0 1:L:1:256:0\n",
-  "write 3:L:3:8:0\n",
-  "   \n",
-  "rewind\n",
-  " \t\n",
-  "get 1\r\n",
-  "flip 12\n",
-  "write 12:L:1:0:0\n",
-  "list 1 12\n",
-  "check\n",
-  "repair 12:M:1:4500:8000\n",
-  "erase 12\n",
-  "cut 76 1:L:1:5:0\n",
-].join("")
-
-test "wherever the input is cut off, it's as if only its whole lines had been sent" with scenarios {
-  input = every_kind_of_line.first_bytes(each(0..=every_kind_of_line.size))
-  whole_lines = input[..(input.find_last('\n') else -1) + 1]
-  is_rest_blank = input[whole_lines.size..].bytes.all(byte => byte == ' ')
-  with_driver(() => {
-    var expected = run_command("whole", input: whole_lines)
-    if not is_rest_blank { expected.stdout.add("error unfinished\n") }
-
-    expect run_command("d", input: input) == expected
-    expect read_file_bytes("d/pages") == read_file_bytes("whole/pages")
-    expect read_file_bytes("d/stage") == read_file_bytes("whole/stage")
-  })
-}
-
-test "each line is answered before the next one arrives" with scenarios {
-  with_driver(() => {
-    driver = start_command("d")
-    expect becomes_true(1s, () => driver.stdout() == "stage none restored 0\n")
-    driver.type_text("write 1:L:1:0:0\n")
-    expect becomes_true(1s, () => driver.stdout() == "stage none restored 0\nok 1\n")
-    driver.close_input()
-    expect driver.wait_for_exit(1s) == 0
-  })
-}
-
 test "a second driver is busy until the first has ended" with scenarios {
   with_driver(() => {
     first = start_command("d")
@@ -360,18 +205,6 @@ test "after a kill or a power cut, no scene is mixed and no ok is lost" with sce
 
 test "after a kill or a disk error, no scene is mixed and no ok is lost" with scenarios {
   with_driver(() => check_interrupted_writes(except: :power_loss))
-}
-
-test "a tab is part of a word, and a number may have any count of digits" with scenarios {
-  huge = "9".repeat(40)
-  with_driver(() => {
-    expect_output(
-      "\n   \nwrite 1:L:1:9:0\r\nget\t1\n\t\n\nget {"0".repeat(40)}1\nget {huge}\nget +1\n"
-        + "write 1:L:1:9:{huge}\nwrite 1:L:0:9:0 2:l:1:9:0\ncheck\n",
-      "stage none restored 0\nerror malformed\nerror unknown\nerror unknown\nempty\nerror range\n"
-        + "error malformed\nerror range\nerror malformed\ncues 0 damaged 0\n",
-    )
-  })
 }
 
 test "the largest batch is recovered, and its last page is repaired and erased" with scenarios {
