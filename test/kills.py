@@ -7,18 +7,32 @@ import time
 
 DRIVER = [os.environ["PROGRAM"], "d"]
 PAGES = range(0, 6400, 100)
+ROUNDS = 40
 
 
 def entry(page, version):
     return f"{page}:M:1:{version % 65536}:0"
 
 
-def reopen():
-    """Returns the greeting, and the answer for each page."""
-    gets = "".join(f"get {page}\n" for page in PAGES)
-    run = subprocess.run(DRIVER, input=gets, text=True, capture_output=True, check=True)
-    greeting, *answers = run.stdout.splitlines()
+def batch(command, version):
+    return " ".join([command, *(entry(page, version) for page in PAGES)])
+
+
+def run(lines):
+    """Returns the greeting, and the answers."""
+    text = "".join(line + "\n" for line in lines)
+    done = subprocess.run(DRIVER, input=text, text=True, capture_output=True, check=True)
+    greeting, *answers = done.stdout.splitlines()
     return greeting, answers
+
+
+def recover():
+    """Returns the answer for each page, and checks that a second recovery changes nothing."""
+    gets = [f"get {page}" for page in PAGES]
+    _, found = run(gets)
+    greeting, again = run(gets)
+    assert greeting.endswith(" restored 0") and again == found, greeting
+    return found
 
 
 def scene(version):
@@ -29,8 +43,7 @@ def run_until_killed(lines, acknowledgment="ok 64"):
     """Returns how many lines were acknowledged."""
     # With files for both streams, nothing makes the driver wait, so it has to flush by itself.
     with open("writes", "w") as writes:
-        for words in lines:
-            print(*words, file=writes)
+        writes.writelines(line + "\n" for line in lines)
     with open("writes") as writes, open("answers", "w") as answers:
         driver = subprocess.Popen(DRIVER, stdin=writes, stdout=answers)
         time.sleep(random.uniform(0, 0.03))
@@ -40,63 +53,54 @@ def run_until_killed(lines, acknowledgment="ok 64"):
         return answers.read().count(acknowledgment + "\n")
 
 
-version = 0
-for _ in range(40):
-    version += run_until_killed(
-        ["write", *(entry(page, next_version) for page in PAGES)]
-        for next_version in range(version + 1, version + 301)
-    )
+def kill_writes(version):
+    """Each kind of round takes the version that its pages are at, and returns the new one."""
+    writes = (batch("write", later) for later in range(version + 1, version + 301))
+    version += run_until_killed(writes)
 
     # Only the batch that was interrupted may be there without an answer.
-    _, found = reopen()
+    found = recover()
     if found == scene(version + 1):
-        version += 1
+        return version + 1
     assert found == scene(version), f"expected version {version}, but got {found}"
-
-    greeting, again = reopen()
-    assert greeting.endswith(" restored 0") and again == found, greeting
+    return version
 
 
 def repairs(first_version):
     """Damages page 0 again and again, and each time sends the whole scene with new values."""
-    for next_version in range(first_version, first_version + 300):
-        yield ["flip", 0]
-        yield ["repair", *(entry(page, next_version) for page in PAGES)]
+    for version in range(first_version, first_version + 300):
+        yield "flip 0"
+        yield batch("repair", version)
 
 
 def repaired_scene(version):
     return [f"v1 {entry(0, version)}"] + scene(version)[1:]
 
 
-for _ in range(40):
+def kill_repairs(version):
     # A whole write leaves page 0 above version 1, where a torn repair could bring it back.
-    _, found = reopen()
-    for command in ["repair"] * (found[0] == "damaged") + ["write"] * 2:
+    for command in ["repair"] * (recover()[0] == "damaged") + ["write"] * 2:
         version += 1
-        line = " ".join([command, *(entry(page, version) for page in PAGES)])
-        subprocess.run(DRIVER, input=line + "\n", text=True, capture_output=True, check=True)
-    _, before = reopen()
+        run([batch(command, version)])
+    before = recover()
 
     acknowledged = run_until_killed(repairs(version + 1))
     version += acknowledged
     last = repaired_scene(version) if acknowledged else before
 
     # If the next batch isn't there, page 0 was either restored from the stage or left damaged.
-    _, found = reopen()
+    found = recover()
     if found == repaired_scene(version + 1):
-        version += 1
-    else:
-        assert found in (last, ["damaged"] + last[1:]), f"expected {last}, but got {found}"
-
-    greeting, again = reopen()
-    assert greeting.endswith(" restored 0") and again == found, greeting
+        return version + 1
+    assert found in (last, ["damaged"] + last[1:]), f"expected {last}, but got {found}"
+    return version
 
 
-def erase_rounds(first_version):
+def erases(first_version):
     """Erases page 100 and writes it again, over and over, each time with a new value."""
-    for next_version in range(first_version, first_version + 1000):
-        yield ["erase", 100]
-        yield ["write", entry(100, next_version)]
+    for version in range(first_version, first_version + 1000):
+        yield "erase 100"
+        yield f"write {entry(100, version)}"
 
 
 def page_100_after(commands, version):
@@ -105,20 +109,30 @@ def page_100_after(commands, version):
     return "empty" if commands % 2 else f"v{version} {entry(100, version)}"
 
 
-for _ in range(40):
+def kill_erases(version):
     version += 1
-    line = f"write {entry(100, version)}\n"
-    subprocess.run(DRIVER, input=line, text=True, capture_output=True, check=True)
-    _, before = reopen()
+    run([f"write {entry(100, version)}"])
+    before = recover()
 
     # Only the command that was interrupted may have been done without an answer.
-    done = run_until_killed(erase_rounds(version + 1), "ok 1")
-    _, found = reopen()
+    done = run_until_killed(erases(version + 1), "ok 1")
+    found = recover()
     if found[1] == page_100_after(done + 1, version):
         done += 1
     expected = [before[0], page_100_after(done, version), *before[2:]]
     assert found == expected, f"expected {expected}, but got {found}"
-    version += done // 2
+    return version + done // 2
 
-    greeting, again = reopen()
-    assert greeting.endswith(" restored 0") and again == found, greeting
+
+def check(kill_round, version):
+    """Runs the rounds on a folder of their own, once it has had this many writes of the scene."""
+    for earlier in range(1, version + 1):
+        run([batch("write", earlier)])
+    for _ in range(ROUNDS):
+        version = kill_round(version)
+    os.rename("d", kill_round.__name__)
+
+
+check(kill_writes, version=0)
+check(kill_repairs, version=1)
+check(kill_erases, version=1)
