@@ -127,6 +127,9 @@ in the space that `pages` had just gained, so empty pages near the batch may rea
 
 This was checked on a simulated disk, and not on a real one that was failing.
 
+After a failed sync, a line from the runtime may come before `storage` on standard error. So a
+script should look at the last line there.
+
 ### An old stage can bring an old cue back over damage or a repair
 A damaged page's version can't be trusted, so recovery repairs it from `stage` without knowing which
 was newer. The page then shows an older cue with no warning, and its next write gets a version
@@ -178,6 +181,20 @@ The folders above it needn't be readable or able to sync. But they hold its name
 be on the disk yet. So a power cut can take away a data folder that was just made or moved, with all
 of its cues, even those that were answered `ok`. In such a place, make the folder beforehand, shut
 the controller down cleanly, and see that it's still there before you store cues in it.
+
+### A full disk can make every cue unreadable
+If a batch is staged and the disk then has no room for its slots, recovery can't finish it. Every
+open gives `storage` until there's room, so no cue can be read, even on another page. Free some
+space on that disk, and leave both of the folder's files alone. The next open finishes the batch.
+
+### A cue can be lost with no sign of damage
+A disk writes in sectors, and one sector holds a dozen slots or more. A disk that loses a whole
+sector in a torn write loses the cues nearby too, and recovery only brings back those in the stage.
+
+A slot that's wholly zeroed reads as empty and not as damaged. So does one that's gone because
+`pages` was cut short or deleted. `check` finds no damage, and only a `list` that you kept shows the
+loss. So compare a new `list` with that one, and use `write` to put the missing cues back. Their
+versions start again at 1.
 
 ## What's proved
 The R and P numbers are SPEC.md's rules and promises. That cues survive a kill or a power cut is
