@@ -110,7 +110,7 @@ test "a change is killed at any point, and then so is recovery, and the next one
   }
 }
 
-test "any sync fails in a change, and after a power cycle it's whole or absent and nothing is lost" {
+test "any sync fails in a change, and after a power cycle nothing is half done or lost" {
   change = each(Change.all)
   var cues = change.prepare()
   syncs = each(0..=change.steps.syncs())
