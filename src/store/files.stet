@@ -8,14 +8,7 @@ type Files { pages: io.File, stage: io.File, folder_lock: io.Lock? }
 type Plan = write(Batch) | repair(batch: Batch, damaged: List<Page>) | erase(Erasure)
 
 // What's to be written over one page's slot.
-type SlotWrite { page: Page, bytes: List<u8> }
-  claim @bytes.size == 43
-
-fn SlotWrite.of_record(record: Record) -> SlotWrite {
-  claim result.page == record.entry.page and result.bytes == layout.record_bytes(record)
-
-  SlotWrite { page: record.page(), bytes: layout.encode_record(record) }
-}
+type SlotWrite { page: Page, bytes: List<u8> } where bytes.size == layout.record_size
 
 fn SlotWrite.of_batch(batch: [Record]) -> List<SlotWrite> {
   claim result.size == batch.size
@@ -26,7 +19,7 @@ fn SlotWrite.of_batch(batch: [Record]) -> List<SlotWrite> {
   claim result.flat_map(write => write.bytes)
     == batch.flat_map(record => layout.record_bytes(record))
 
-  batch.map(record => SlotWrite.of_record(record))
+  batch.map(record => SlotWrite { page: record.page(), bytes: layout.encode_record(record) })
 }
 
 fn SlotWrite.of_erasure(erasure: Erasure) -> SlotWrite {
